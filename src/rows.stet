@@ -1,0 +1,60 @@
+// The rows of panels, and the shadows that they cast on each other. The frame and its signs are
+// those of Anderson and Mikofski's Slope-Aware Backtracking for Single-Axis Trackers (NREL, 2020).
+import vectors { vec2 }
+import extra/space
+import ./sun
+
+pub type Hundredths = Decimal(2)
+
+// A rotation about the axle, in degrees from level. Looking along the row toward its azimuth, a
+// positive angle lowers the right side. So if the azimuth is south, it faces the panel west.
+pub type Angle = Hundredths where -90 <= it <= 90, "has to be from -90 to 90"
+
+pub type Azimuth = F64 where 0.0 <= it <= 360.0, "has to be from 0 to 360"
+pub type SlopeAlong = F64 where -90.0 < it < 90.0, "has to be above -90 and below 90"
+pub type SlopeAcross = Hundredths where -90 < it < 90, "has to be above -90 and below 90"
+pub type Length = F64 where 0.0 < it <= F64.max_value(), "has to be above 0"
+
+pub data Layout {
+  azimuth: Azimuth,           // where the axles point, clockwise from north
+  slope_along: SlopeAlong,    // how steeply the axles fall toward the azimuth
+  slope_across: SlopeAcross,  // the angle at which a panel is parallel to the ground
+  spacing: Length,            // from axle to axle, measured level
+  width: Length,
+} where width < spacing
+
+// The rows and the sun as they look from the end of an axle, which is all that shading depends on.
+pub data CrossSection {
+  sun_angle: F64,  // the rotation that true tracking would take, from -180 to 180 degrees
+  ground: SlopeAcross,
+  coverage: Coverage,
+}
+
+// A panel's width as a share of the distance from axle to axle along the ground.
+pub type Coverage = F64 where 0.0 <= it <= 1.0
+
+pub fn Layout.cross_section(self, position: sun.Position) -> CrossSection {
+  // In the tracker's frame, y runs along the axle, x is to its right and z is a level panel's
+  // normal. It's reached from east, north and up by turning clockwise, and then dipping the axle.
+  tracker = space.Quat.from_euler(:zxy, -@azimuth.to_radians(), -@slope_along.to_radians(), 0.0)
+  toward_sun = tracker.inverse().rotate(position.direction())
+  CrossSection {
+    sun_angle: space.angle_of(vec2(toward_sun.z, toward_sun.x)).to_degrees(),
+    ground: @slope_across,
+    coverage: @width / @spacing * foreshortening(F64(@slope_across)),
+  }
+}
+
+// Returns true if a panel at this angle casts its shadow on the next row. That's when the band of
+// light that it blocks is wider than the band between two axles.
+pub fn CrossSection.shades(self, angle: Angle) -> Bool {
+  @coverage * @exposure(angle) > @exposure(@ground)
+}
+
+// Returns true if a panel that faced the sun squarely would shade the next row.
+pub fn CrossSection.true_tracking_shades(self) -> Bool { @coverage > @exposure(@ground) }
+
+// Returns how wide a strip at this angle looks from the sun, as a share of its real width.
+fn CrossSection.exposure(self, angle: Angle) -> F64 { foreshortening(F64(angle) - @sun_angle) }
+
+fn foreshortening(degrees: F64) -> F64 { degrees.to_radians().cos().abs() }
