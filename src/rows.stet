@@ -27,11 +27,10 @@ pub data Layout {
 pub data CrossSection {
   sun_angle: F64,  // the rotation that true tracking would take, from -180 to 180 degrees
   ground: SlopeAcross,
-  coverage: Coverage,
+  coverage: Share,  // a panel's width, over the distance from axle to axle along the ground
 }
 
-// A panel's width as a share of the distance from axle to axle along the ground.
-pub type Coverage = F64 where 0.0 <= it <= 1.0
+pub type Share = F64 where 0.0 <= it <= 1.0
 
 pub fn Layout.cross_section(self, position: sun.Position) -> CrossSection {
   // In the tracker's frame, y runs along the axle, x is to its right and z is a level panel's
@@ -48,6 +47,13 @@ pub fn Layout.cross_section(self, position: sun.Position) -> CrossSection {
 // Returns true if a panel at this angle casts its shadow on the next row. That's when the band of
 // light that it blocks is wider than the band between two axles.
 pub fn CrossSection.shades(self, angle: Angle) -> Bool {
+  // Panels that are parallel to the ground never shade each other.
+  claim if angle == @ground { not result }
+
+  // No angle casts a wider shadow than true tracking does.
+  claim if result { @true_tracking_shades() }
+
+  proof product_is_no_larger(@coverage, @exposure(angle))
   @coverage * @exposure(angle) > @exposure(@ground)
 }
 
@@ -55,6 +61,8 @@ pub fn CrossSection.shades(self, angle: Angle) -> Bool {
 pub fn CrossSection.true_tracking_shades(self) -> Bool { @coverage > @exposure(@ground) }
 
 // Returns how wide a strip at this angle looks from the sun, as a share of its real width.
-fn CrossSection.exposure(self, angle: Angle) -> F64 { foreshortening(F64(angle) - @sun_angle) }
+fn CrossSection.exposure(self, angle: Angle) -> Share { foreshortening(F64(angle) - @sun_angle) }
 
-fn foreshortening(degrees: F64) -> F64 { degrees.to_radians().cos().abs() }
+fn foreshortening(degrees: F64) -> Share { degrees.to_radians().cos().abs() }
+
+proof fn product_is_no_larger(a: Share, b: Share) { claim a * b <= a and a * b <= b }

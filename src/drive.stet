@@ -1,0 +1,96 @@
+// Chooses the angle that the drive is told to turn to.
+import ./rows { Angle, CrossSection, Hundredths, Layout }
+import ./sun
+
+pub data Stops { low: Angle, high: Angle } where low <= high
+
+pub type Mark = tracking | backtracking | stowed
+
+// `shading` is pinned against a stop, with a shadow on the next row.
+pub type State = free | pinned | shading
+
+pub data Command { angle: Angle, mark: Mark, state: State }
+
+pub fn command(layout: Layout, stops: Stops, position: sun.Position) -> Command {
+  spec section = layout.cross_section(position)
+  spec is_up = position.elevation >= 0
+  spec is_on_stop = result.angle == stops.low or result.angle == stops.high
+
+  // The drive is never told to go past a stop.
+  claim stops.low <= result.angle <= stops.high
+
+  // A row only shades its neighbour when it's pinned, and then the line says so.
+  claim if is_up and section.shades(result.angle) { is_on_stop }
+  claim (result.state == :shading) == (is_up and section.shades(result.angle))
+  claim (result.state == :free) == not is_on_stop
+
+  // Even a pinned row doesn't shade, so long as the drive can turn parallel to the ground.
+  claim if is_up and stops.low <= layout.slope_across <= stops.high {
+    not section.shades(result.angle)
+  }
+
+  claim (result.mark == :stowed) == not is_up
+  claim (result.mark == :backtracking) == (is_up and section.true_tracking_shades())
+
+  // A tracking panel faces the sun as nearly as the stops allow.
+  claim if result.mark == :tracking { result.angle == stops.nearest(facing_sun(section)) }
+
+  if position.elevation < 0 {
+    angle = stops.nearest(0)
+    return Command { angle, mark: :stowed, state: stops.state_without_shade(angle) }
+  }
+
+  view = layout.cross_section(position)
+  angle = best_clear_angle(view, stops)
+  Command {
+    angle,
+    mark: if view.true_tracking_shades() { :backtracking } else { :tracking },
+    state: if view.shades(angle) { :shading } else { stops.state_without_shade(angle) },
+  }
+}
+
+// Returns the angle nearest the sun that doesn't shade the next row, on the way from facing the sun
+// to lying parallel to the ground. If a stop is in the way and there's none, it returns that stop.
+//
+// There's a formula for this angle, but rounding its answer can put a shadow back on the next row.
+// So this searches the angles that the drive can really be given.
+fn best_clear_angle(section: CrossSection, stops: Stops) -> Angle {
+  spec goal = stops.nearest(facing_sun(section))
+  claim stops.low <= result <= stops.high
+  claim if section.shades(result) {
+    (result == stops.low and section.ground < stops.low)
+      or (result == stops.high and section.ground > stops.high)
+  }
+
+  // It only turns from the sun to avoid shade, and a hundredth of a degree less wouldn't do.
+  claim if not section.shades(goal) { result == goal }
+  claim if result < goal { section.shades(result) or section.shades(result + 0.01) }
+  claim if result > goal { section.shades(result) or section.shades(result - 0.01) }
+
+  var shading = stops.nearest(facing_sun(section))
+  if not section.shades(shading) { return shading }
+
+  // A panel is narrower than the gap between axles, so parallel to the ground it never shades.
+  var clear = stops.nearest(section.ground)
+  if section.shades(clear) { return clear }
+
+  while (shading - clear).abs() > 0.01 {
+    invariant section.shades(shading) and not section.shades(clear)
+    invariant stops.low <= clear < shading <= goal or goal <= shading < clear <= stops.high
+
+    middle = (shading + clear).div(2, :down)
+    if section.shades(middle) { shading = middle } else { clear = middle }
+  }
+
+  clear
+}
+
+fn facing_sun(section: CrossSection) -> Hundredths {
+  Hundredths.from_float(section.sun_angle, :half_even) else panic("the sun's angle is finite")
+}
+
+fn Stops.nearest(self, angle: Hundredths) -> Angle { angle.clamp(@low, @high) }
+
+fn Stops.state_without_shade(self, angle: Angle) -> State {
+  if angle == @low or angle == @high { :pinned } else { :free }
+}

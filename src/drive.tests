@@ -1,0 +1,88 @@
+import ./ray_model { Farm, best_angle, daytime_suns, shaded_share, tie }
+
+const flat = Layout { azimuth: 180.0, slope_along: 0.0, slope_across: 0, spacing: 4.0, width: 2.0 }
+const usual = Stops { low: -60, high: 60 }
+
+fn east(elevation: sun.Degrees) -> sun.Position { sun.Position { azimuth: 90, elevation } }
+fn west(elevation: sun.Degrees) -> sun.Position { sun.Position { azimuth: 270, elevation } }
+
+fn summary(layout: Layout, stops: Stops, position: sun.Position) -> Text {
+  chosen = command(layout, stops, position)
+  "{chosen.angle} {chosen.mark.name} {chosen.state.name}"
+}
+
+test "a morning on flat ground" {
+  expect summary(flat, usual, east(-0.001)) == "0.00 stowed free"
+  expect summary(flat, usual, east(0)) == "0.00 backtracking free"
+  expect summary(flat, usual, east(15)) == "-16.17 backtracking free"  // 75 - acos(2 sin 15)
+  expect summary(flat, usual, east(45)) == "-45.00 tracking free"
+  expect summary(flat, usual, east(90)) == "0.00 tracking free"
+}
+
+test "backtracking rounds away from the shadow" {
+  // By NREL's formula, the shadow reaches the next row at 14.9367 degrees and at 21.3065.
+  expect summary(flat, usual, west(14)) == "14.93 backtracking free"
+  expect summary(Layout { ..flat, slope_across: 5 }, usual, west(10)) == "21.30 backtracking free"
+}
+
+test "the mark goes by true tracking, even while the drive is on a stop" {
+  narrow = Stops { low: -30, high: 45 }
+  expect summary(flat, narrow, east(40)) == "-30.00 tracking pinned"
+  expect summary(flat, narrow, west(40)) == "45.00 tracking pinned"
+  expect summary(flat, narrow, east(28)) == "-30.00 backtracking pinned"
+}
+
+test "when the sun grazes the slope, the panels lie parallel to it" {
+  layout = Layout { ..flat, slope_across: 7.13, width: 3.999 }
+  expect summary(layout, usual, east(7.13)) == "7.13 backtracking free"
+}
+
+test "a drive that can't turn parallel to the ground is pinned, and says that it shades" {
+  layout = Layout { ..flat, slope_across: 20 }
+  expect summary(layout, Stops { low: -10, high: 10 }, east(20)) == "10.00 backtracking shading"
+}
+
+test "a drive that can't get level stows on the nearest stop" {
+  expect summary(flat, Stops { low: 5, high: 60 }, east(-20)) == "5.00 stowed pinned"
+  expect summary(flat, Stops { low: -60, high: -5 }, east(-20)) == "-5.00 stowed pinned"
+}
+
+test "traced rays confirm the mark, the shadow, and that no nearer angle is clear" (
+  farm: Farm,
+  one_stop: Angle,
+  other_stop: Angle,
+  has_usual_stops: Bool,
+) {
+  layout = farm.layout()
+  stops = if has_usual_stops {
+    usual
+  } else {
+    Stops { low: min(one_stop, other_stop), high: max(one_stop, other_stop) }
+  }
+
+  for position in daytime_suns() {
+    chosen = command(layout, stops, position)
+    angle = F64(chosen.angle)
+    share = shaded_share(layout, position, angle)
+    if chosen.state == :shading {
+      expect share > -tie and (chosen.angle == stops.low or chosen.angle == stops.high)
+    } else {
+      expect share < tie
+    }
+
+    best = best_angle(layout, position)
+    tracking_share = shaded_share(layout, position, best)
+    if tracking_share.abs() > tie {
+      expect chosen.mark == if tracking_share > 0.0 { Mark.backtracking } else { Mark.tracking }
+    }
+
+    goal = best.clamp(F64(stops.low), F64(stops.high))
+    if angle.is_near(goal, 0.005 + 1e-9) { continue }
+
+    expect chosen.mark == :backtracking
+    next = angle + 0.01 * (goal - angle).sign()
+    for part in 0..=10 {
+      expect shaded_share(layout, position, next + (goal - next) * F64(part) / 10.0) > -tie
+    }
+  }
+}
