@@ -13,6 +13,7 @@ pub data Command { angle: Angle, mark: Mark, state: State }
 
 pub fn command(layout: Layout, stops: Stops, position: sun.Position) -> Command {
   spec section = layout.cross_section(position)
+  spec goal = stops.nearest(facing_sun(section))
   spec is_up = position.elevation >= 0
   spec is_on_stop = result.angle == stops.low or result.angle == stops.high
 
@@ -33,7 +34,12 @@ pub fn command(layout: Layout, stops: Stops, position: sun.Position) -> Command 
   claim (result.mark == :backtracking) == (is_up and section.true_tracking_shades())
 
   // A tracking panel faces the sun as nearly as the stops allow.
-  claim if result.mark == :tracking { result.angle == stops.nearest(facing_sun(section)) }
+  claim if result.mark == :tracking { result.angle == goal }
+
+  // A backtracking panel would shade if it were a hundredth of a degree nearer the sun.
+  claim if is_up and result.state != :shading {
+    is_just_short_of_shade(section, goal, result.angle)
+  }
 
   if position.elevation < 0 {
     angle = stops.nearest(0)
@@ -62,10 +68,8 @@ fn best_clear_angle(section: CrossSection, stops: Stops) -> Angle {
       or (result == stops.high and section.ground > stops.high)
   }
 
-  // It only turns from the sun to avoid shade, and a hundredth of a degree less wouldn't do.
   claim if not section.shades(goal) { result == goal }
-  claim if result < goal { section.shades(result) or section.shades(result + 0.01) }
-  claim if result > goal { section.shades(result) or section.shades(result - 0.01) }
+  claim section.shades(result) or is_just_short_of_shade(section, goal, result)
 
   var shading = stops.nearest(facing_sun(section))
   if not section.shades(shading) { return shading }
@@ -83,6 +87,11 @@ fn best_clear_angle(section: CrossSection, stops: Stops) -> Angle {
   }
 
   clear
+}
+
+// Whether the angle is at the goal, or the next hundredth of a degree toward it would shade.
+spec fn is_just_short_of_shade(section: CrossSection, goal: Angle, angle: Angle) -> Bool {
+  angle == goal or section.shades(if angle < goal { angle + 0.01 } else { angle - 0.01 })
 }
 
 fn facing_sun(section: CrossSection) -> Hundredths {

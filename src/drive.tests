@@ -86,3 +86,16 @@ test "traced rays confirm the mark, the shadow, and that no nearer angle is clea
     }
   }
 }
+
+test "any layout that the options allow gets a command, at any place and time" (
+  layout: Layout,
+  stops: Stops,
+  site: sun.Site,
+  at: Moment,
+) {
+  for hour in 0..24 {
+    expect stops.low
+      <= command(layout, stops, sun.position(site, at + 1h * hour)).angle
+      <= stops.high
+  }
+}
