@@ -27,3 +27,7 @@
 - The sun is a point, a panel is a thin sheet that's centred on its axle, and the rows are endless
   and all turn together. A shadow that just touches the next row's edge doesn't shade it.
 - A sun at an elevation of exactly 0.000 is up.
+- If the clocks skip the whole date range, as Samoa's did on 30 December 2011, the table has only
+  its heading.
+- An offset from UTC that has seconds, as some old ones do, is printed with them.
+- If an option is given twice, its last value is used.
