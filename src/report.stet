@@ -22,11 +22,7 @@ pub fn print(tracker: Tracker, steps: Schedule) {
   claim Console.print.calls.size == 1 + steps.count()
 
   Console.print(heading())
-  for index in 0..steps.count() {
-    invariant Console.print.calls.size == 1 + index
-
-    Console.print(line(tracker, steps.at(index)))
-  }
+  for index in 0..steps.count() { Console.print(line(tracker, steps.at(index))) }
 }
 
 fn heading() -> Text {
