@@ -13,7 +13,7 @@ pub data Command { angle: Angle, mark: Mark, state: State }
 
 pub fn command(layout: Layout, stops: Stops, position: sun.Position) -> Command {
   spec section = layout.cross_section(position)
-  spec goal = stops.nearest(facing_sun(section))
+  spec goal = held_within(stops, facing_sun(section))
   spec is_up = position.elevation >= 0
   spec is_on_stop = result.angle == stops.low or result.angle == stops.high
 
@@ -32,6 +32,13 @@ pub fn command(layout: Layout, stops: Stops, position: sun.Position) -> Command 
 
   claim (result.mark == :stowed) == not is_up
   claim (result.mark == :backtracking) == (is_up and section.true_tracking_shades())
+
+  // At night, no angle that the drive can reach is nearer to level.
+  claim if not is_up {
+    every other: Angle {
+      if stops.low <= other <= stops.high { result.angle.abs() <= other.abs() }
+    }
+  }
 
   // A tracking panel faces the sun as nearly as the stops allow.
   claim if result.mark == :tracking { result.angle == goal }
@@ -61,7 +68,7 @@ pub fn command(layout: Layout, stops: Stops, position: sun.Position) -> Command 
 // There's a formula for this angle, but rounding its answer can put a shadow back on the next row.
 // So this searches the angles that the drive can really be given.
 fn best_clear_angle(section: CrossSection, stops: Stops) -> Angle {
-  spec goal = stops.nearest(facing_sun(section))
+  spec goal = held_within(stops, facing_sun(section))
   claim stops.low <= result <= stops.high
   claim if section.shades(result) {
     (result == stops.low and section.ground < stops.low)
@@ -87,6 +94,11 @@ fn best_clear_angle(section: CrossSection, stops: Stops) -> Angle {
   }
 
   clear
+}
+
+// Where the drive comes to rest if it's turned toward this angle.
+spec fn held_within(stops: Stops, angle: Hundredths) -> Angle {
+  if angle < stops.low { stops.low } else if angle > stops.high { stops.high } else { angle }
 }
 
 // Whether the angle is at the goal, or the next hundredth of a degree toward it would shade.
