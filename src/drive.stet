@@ -1,4 +1,5 @@
 // Chooses the angle that the drive is told to turn to.
+import ./optics
 import ./rows { Angle, CrossSection, Hundredths, Layout }
 import ./sun
 
@@ -12,26 +13,24 @@ pub type State = free | pinned | shading
 pub data Command { angle: Angle, mark: Mark, state: State }
 
 pub fn command(layout: Layout, stops: Stops, position: sun.Position) -> Command {
-  spec section = layout.cross_section(position)
-  spec goal = held_within(stops, facing_sun(section))
+  spec goal = nearest_to_true_tracking(layout, stops, position)
   spec is_up = position.elevation >= 0
+  spec is_shading = is_up and optics.shades(layout, position, result.angle)
   spec is_on_stop = result.angle == stops.low or result.angle == stops.high
 
   // The drive is never told to go past a stop.
   claim stops.low <= result.angle <= stops.high
 
   // A row only shades its neighbour when it's pinned, and then the line says so.
-  claim if is_up and section.shades(result.angle) { is_on_stop }
-  claim (result.state == :shading) == (is_up and section.shades(result.angle))
+  claim if is_shading { is_on_stop }
+  claim (result.state == :shading) == is_shading
   claim (result.state == :free) == not is_on_stop
 
   // Even a pinned row doesn't shade, so long as the drive can turn parallel to the ground.
-  claim if is_up and stops.low <= layout.slope_across <= stops.high {
-    not section.shades(result.angle)
-  }
+  claim if stops.low <= layout.slope_across <= stops.high { not is_shading }
 
   claim (result.mark == :stowed) == not is_up
-  claim (result.mark == :backtracking) == (is_up and section.true_tracking_shades())
+  claim (result.mark == :backtracking) == (is_up and optics.true_tracking_shades(layout, position))
 
   // At night, no angle that the drive can reach is nearer to level.
   claim if not is_up {
@@ -45,7 +44,7 @@ pub fn command(layout: Layout, stops: Stops, position: sun.Position) -> Command 
 
   // A backtracking panel would shade if it were a hundredth of a degree nearer the sun.
   claim if is_up and result.state != :shading {
-    is_just_short_of_shade(section, goal, result.angle)
+    result.angle == goal or optics.shades(layout, position, toward(goal, result.angle))
   }
 
   if position.elevation < 0 {
@@ -76,7 +75,7 @@ fn best_clear_angle(section: CrossSection, stops: Stops) -> Angle {
   }
 
   claim if not section.shades(goal) { result == goal }
-  claim section.shades(result) or is_just_short_of_shade(section, goal, result)
+  claim section.shades(result) or result == goal or section.shades(toward(goal, result))
 
   var shading = stops.nearest(facing_sun(section))
   if not section.shades(shading) { return shading }
@@ -101,9 +100,15 @@ spec fn held_within(stops: Stops, angle: Hundredths) -> Angle {
   if angle < stops.low { stops.low } else if angle > stops.high { stops.high } else { angle }
 }
 
-// Whether the angle is at the goal, or the next hundredth of a degree toward it would shade.
-spec fn is_just_short_of_shade(section: CrossSection, goal: Angle, angle: Angle) -> Bool {
-  angle == goal or section.shades(if angle < goal { angle + 0.01 } else { angle - 0.01 })
+// True tracking, to the nearest hundredth of a degree and as far as the stops allow.
+spec fn nearest_to_true_tracking(layout: Layout, stops: Stops, position: sun.Position) -> Angle {
+  rounded = Hundredths.from_float(optics.true_tracking(layout, position), :half_even)
+  held_within(stops, rounded else 0)  // The code panics if the angle isn't finite.
+}
+
+// The angle that's a hundredth of a degree nearer to the goal.
+spec fn toward(goal: Angle, angle: Angle) -> Angle {
+  if angle < goal { angle + 0.01 } else if angle > goal { angle - 0.01 } else { angle }
 }
 
 fn facing_sun(section: CrossSection) -> Hundredths {

@@ -2,6 +2,7 @@
 // those of Anderson and Mikofski's Slope-Aware Backtracking for Single-Axis Trackers (NREL, 2020).
 import vectors { vec2 }
 import extra/space
+import ./optics
 import ./sun
 
 pub type Hundredths = Decimal(2)
@@ -33,6 +34,10 @@ pub data CrossSection {
 pub type Share = F64 where 0.0 <= it <= 1.0
 
 pub fn Layout.cross_section(self, position: sun.Position) -> CrossSection {
+  claim identical(result.sun_angle, optics.true_tracking(self, position))
+  claim result.ground == @slope_across
+  claim identical(result.coverage, optics.panel_width(self))
+
   // In the tracker's frame, y runs along the axle, x is to its right and z is a level panel's
   // normal. It's reached from east, north and up by turning clockwise, and then dipping the axle.
   tracker = space.Quat.from_euler(:zxy, -@azimuth.to_radians(), -@slope_along.to_radians(), 0.0)
@@ -47,6 +52,8 @@ pub fn Layout.cross_section(self, position: sun.Position) -> CrossSection {
 // Returns true if a panel at this angle casts its shadow on the next row. That's when the band of
 // light that it blocks is wider than the band between two axles.
 pub fn CrossSection.shades(self, angle: Angle) -> Bool {
+  claim result == optics.overlaps(@coverage, @ground, @sun_angle, angle)
+
   // Panels that are parallel to the ground never shade each other.
   claim if angle == @ground { not result }
 

@@ -1,0 +1,44 @@
+// What the claims mean by true tracking and by shade, in terms of the layout and the sun that the
+// table prints. The program never runs this. It's kept apart from the code in rows.stet, and calls
+// none of it, so that a slip there breaks a proof and doesn't just change what's claimed.
+import vectors { vec2, vec3 }
+import extra/space
+import ./rows { Angle, Hundredths, Layout }
+import ./sun { Position }
+
+// The rotation that faces the sun most squarely, from -180 to 180 degrees.
+pub spec fn true_tracking(layout: Layout, position: Position) -> F64 {
+  bearing = space.direction_from_degrees(F64(position.azimuth))
+  height = space.direction_from_degrees(F64(position.elevation))
+  east_north_up = vec3(height.x * bearing.y, height.x * bearing.x, height.y)
+
+  axle =
+    space.Quat.from_euler(:zxy, -layout.azimuth.to_radians(), -layout.slope_along.to_radians(), 0.0)
+  right_along_up = axle.inverse().rotate(east_north_up)
+  space.angle_of(vec2(right_along_up.z, right_along_up.x)).to_degrees()
+}
+
+// Whether a panel at this angle blocks more light than falls between two axles.
+pub spec fn shades(layout: Layout, position: Position, angle: Angle) -> Bool {
+  overlaps(panel_width(layout), layout.slope_across, true_tracking(layout, position), angle)
+}
+
+// The same, for a panel that shows the sun its whole width.
+pub spec fn true_tracking_shades(layout: Layout, position: Position) -> Bool {
+  panel_width(layout) > seen_from(true_tracking(layout, position), layout.slope_across)
+}
+
+// A panel's width, if the distance from axle to axle along the ground is 1.
+pub spec fn panel_width(layout: Layout) -> F64 {
+  layout.width / layout.spacing * F64(layout.slope_across).to_radians().cos().abs()
+}
+
+// Whether panels of that width overlap, as the sun sees them.
+pub spec fn overlaps(width: F64, ground: Angle, sun_angle: F64, angle: Angle) -> Bool {
+  width * seen_from(sun_angle, angle) > seen_from(sun_angle, ground)
+}
+
+// How wide a strip of width 1 at this angle looks from the sun.
+spec fn seen_from(sun_angle: F64, angle: Angle) -> F64 {
+  (F64(angle) - sun_angle).to_radians().cos().abs()
+}
