@@ -14,6 +14,7 @@ pub data Command { angle: Angle, mark: Mark, state: State }
 
 pub fn command(layout: Layout, stops: Stops, position: sun.Position) -> Command {
   spec goal = nearest_to_true_tracking(layout, stops, position)
+  spec flattest = held_within(stops, layout.slope_across)
   spec is_up = position.elevation >= 0
   spec is_shading = is_up and optics.shades(layout, position, result.angle)
   spec is_on_stop = result.angle == stops.low or result.angle == stops.high
@@ -42,9 +43,27 @@ pub fn command(layout: Layout, stops: Stops, position: sun.Position) -> Command 
   // A tracking panel faces the sun as nearly as the stops allow.
   claim if result.mark == :tracking { result.angle == goal }
 
+  // So does any other, if that's clear.
+  claim if is_up and not optics.shades(layout, position, goal) { result.angle == goal }
+
+  // It only backtracks toward lying parallel to the ground, and never past that. A row that still
+  // shades has gone as far that way as it can.
+  claim if is_up { min(goal, flattest) <= result.angle <= max(goal, flattest) }
+  claim if is_shading { result.angle == flattest }
+
   // A backtracking panel would shade if it were a hundredth of a degree nearer the sun.
   claim if is_up and result.state != :shading {
     result.angle == goal or optics.shades(layout, position, toward(goal, result.angle))
+  }
+
+  // No light is thrown away: no clear angle at all catches as much as that next hundredth would.
+  claim if is_up and not is_shading and result.angle != goal {
+    spec just_too_much = optics.light(layout, position, toward(goal, result.angle))
+    every other: Angle {
+      if optics.light(layout, position, other) >= just_too_much {
+        optics.shades(layout, position, other)
+      }
+    }
   }
 
   if position.elevation < 0 {
@@ -54,6 +73,16 @@ pub fn command(layout: Layout, stops: Stops, position: sun.Position) -> Command 
 
   view = layout.cross_section(position)
   angle = best_clear_angle(view, stops)
+  spec next = toward(goal, angle)
+  prove every other: Angle {
+    if optics.shades(layout, position, next)
+        and optics.light(layout, position, other) >= optics.light(layout, position, next) {
+      optics.shades(layout, position, other)
+    }
+  } by {
+    optics.more_light_shades_too(layout, position, next, other)
+  }
+
   Command {
     angle,
     mark: if view.true_tracking_shades() { :backtracking } else { :tracking },
@@ -68,7 +97,8 @@ pub fn command(layout: Layout, stops: Stops, position: sun.Position) -> Command 
 // So this searches the angles that the drive can really be given.
 fn best_clear_angle(section: CrossSection, stops: Stops) -> Angle {
   spec goal = held_within(stops, facing_sun(section))
-  claim stops.low <= result <= stops.high
+  spec flattest = held_within(stops, section.ground)
+  claim min(goal, flattest) <= result <= max(goal, flattest)
   claim if section.shades(result) {
     (result == stops.low and section.ground < stops.low)
       or (result == stops.high and section.ground > stops.high)
@@ -86,7 +116,7 @@ fn best_clear_angle(section: CrossSection, stops: Stops) -> Angle {
 
   while (shading - clear).abs() > 0.01 {
     invariant section.shades(shading) and not section.shades(clear)
-    invariant stops.low <= clear < shading <= goal or goal <= shading < clear <= stops.high
+    invariant flattest <= clear < shading <= goal or goal <= shading < clear <= flattest
 
     middle = (shading + clear).div(2, :down)
     if section.shades(middle) { shading = middle } else { clear = middle }

@@ -28,6 +28,35 @@ pub spec fn true_tracking_shades(layout: Layout, position: Position) -> Bool {
   panel_width(layout) > seen_from(true_tracking(layout, position), layout.slope_across)
 }
 
+// How much of a panel at this angle the sun sees, as a share of what true tracking would show it.
+// That's of either side, since the back casts a shadow too.
+pub spec fn light(layout: Layout, position: Position, angle: Angle) -> F64 {
+  seen_from(true_tracking(layout, position), angle)
+}
+
+// If one angle shades, so does each that catches as much light.
+pub proof fn more_light_shades_too(layout: Layout, position: Position, angle: Angle, other: Angle) {
+  require 0.0 <= panel_width(layout) <= 1.0
+  claim if shades(layout, position, angle)
+      and light(layout, position, other) >= light(layout, position, angle) {
+    shades(layout, position, other)
+  }
+
+  sun_angle = true_tracking(layout, position)
+  product_keeps_order(
+    panel_width(layout),
+    seen_from(sun_angle, angle),
+    seen_from(sun_angle, other),
+    seen_from(sun_angle, layout.slope_across),
+  )
+}
+
+// Rounding can't put two products in the wrong order.
+proof fn product_keeps_order(share: F64, less: F64, more: F64, limit: F64) {
+  require 0.0 <= share <= 1.0
+  claim if less <= more and share * less > limit and limit >= 0.0 { share * more > limit }
+}
+
 // A panel's width, if the distance from axle to axle along the ground is 1.
 pub spec fn panel_width(layout: Layout) -> F64 {
   layout.width / layout.spacing * F64(layout.slope_across).to_radians().cos().abs()
