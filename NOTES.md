@@ -13,6 +13,9 @@
   light may still arrive. The panels aren't stowed, and keep their shadows off each other.
 - **Which angle is "stowed"?** Here it's level, or the stop nearest to level if the drive can't
   get there.
+- **What if a stop keeps a row from getting clear?** Here it only backtracks toward lying parallel
+  to the ground, so it stays on that stop and is flagged as shading. It doesn't swing past the sun
+  to the far side, even where the shadow would clear there.
 
 ## Rules that must always hold
 1. The drive is never told to go past a stop.

@@ -1,3 +1,4 @@
+import random
 import ./ray_model { Farm, best_angle, daytime_suns, shaded_share, tie }
 
 const flat = Layout { azimuth: 180.0, slope_along: 0.0, slope_across: 0, spacing: 4.0, width: 2.0 }
@@ -42,6 +43,13 @@ test "a drive that can't turn parallel to the ground is pinned, and says that it
   expect summary(layout, Stops { low: -10, high: 10 }, east(20)) == "10.00 backtracking shading"
 }
 
+test "a row that can't turn parallel to the ground doesn't swing past the sun to get clear" {
+  layout = Layout { ..flat, slope_across: 20, width: 3.98 }
+  stops = Stops { low: -60, high: 10 }
+  expect summary(layout, stops, east(70)) == "10.00 backtracking shading"
+  expect shaded_share(layout, east(70), -60.0) < 0.0
+}
+
 test "a drive that can't get level stows on the nearest stop" {
   expect summary(flat, Stops { low: 5, high: 60 }, east(-20)) == "5.00 stowed pinned"
   expect summary(flat, Stops { low: -60, high: -5 }, east(-20)) == "-5.00 stowed pinned"
@@ -84,6 +92,17 @@ test "traced rays confirm the mark, the shadow, and that no nearer angle is clea
     for part in 0..=10 {
       expect shaded_share(layout, position, next + (goal - next) * F64(part) / 10.0) > -tie
     }
+  }
+}
+
+test "no angle that the drive can be given is both clear and nearer the sun" (seed: Int) {
+  var rng = random.new(seed)
+  for attempt in 0..40 {
+    layout = ray_model.random_layout(edit rng)
+    stops = ray_model.random_stops(edit rng)
+    position = ray_model.random_daytime_sun(edit rng)
+    stride: Hundredths = if attempt == 0 { 0.01 } else { 1 }
+    ray_model.check_command(layout, stops, position, command(layout, stops, position), stride)
   }
 }
 

@@ -1,7 +1,9 @@
 // A plain model of shading, for tests. It stands the panels on the ground in three dimensions and
 // follows a ray of light, and it shares no geometry with the program.
+import random { Rng }
 import vectors { Vec3, vec3 }
-import ./rows { Layout }
+import ./drive { Command, Stops }
+import ./rows { Hundredths, Layout }
 import ./sun
 
 type Tenths = Int where -899 <= it <= 899
@@ -16,9 +18,38 @@ pub fn Farm.layout(self) -> Layout {
   Layout {
     azimuth: F64(@azimuth),
     slope_along: F64(@along) / 10.0,
-    slope_across: rows.Hundredths.units(@across),
+    slope_across: Hundredths.units(@across),
     spacing: 5.0,
     width: 5.0 * F64(@cover) / 100.0,
+  }
+}
+
+// Generated values lean toward small and round numbers, where there's little to backtrack for.
+// These are drawn evenly instead. Half have the slopes and stops of a real farm.
+pub fn random_layout(edit rng: Rng) -> Layout {
+  steepest = if rng.below(2) == 0 { 1500 } else { 8999 }
+  spacing = 10.0.pow(4.0 * rng.float() - 1.0)
+  Layout {
+    azimuth: 360.0 * rng.float(),
+    slope_along: F64(steepest) / 100.0 * (2.0 * rng.float() - 1.0),
+    slope_across: Hundredths.units(rng.below(2 * steepest + 1) - steepest),
+    spacing,
+    width: spacing * (0.01 + 0.989 * rng.float()),
+  }
+}
+
+pub fn random_stops(edit rng: Rng) -> Stops {
+  one = Hundredths.units(rng.below(18_001) - 9000)
+  other = Hundredths.units(rng.below(18_001) - 9000)
+  if rng.below(2) == 0 { return Stops { low: -one.abs(), high: other.abs() } }
+  Stops { low: min(one, other), high: max(one, other) }
+}
+
+pub fn random_daytime_sun(edit rng: Rng) -> sun.Position {
+  highest = if rng.below(2) == 0 { 20_000 } else { 90_000 }
+  sun.Position {
+    azimuth: sun.Degrees.units(rng.below(360_000)),
+    elevation: sun.Degrees.units(rng.below(highest + 1)),
   }
 }
 
@@ -77,3 +108,54 @@ pub fn shaded_share(layout: Layout, position: sun.Position, degrees: F64) -> F64
 
 // A share that's nearer to 0 than this is a tie, which rounding may decide either way.
 pub const tie = 1e-6
+
+// Checks a command against every rule. In looking for a better angle, it tries the two beside the
+// one that was chosen, and those `stride` apart from one stop to the other.
+pub fn check_command(
+  layout: Layout,
+  stops: Stops,
+  position: sun.Position,
+  chosen: Command,
+  stride: Hundredths,
+) {
+  expect stops.low <= chosen.angle <= stops.high
+  expect (chosen.state != :free) == (chosen.angle == stops.low or chosen.angle == stops.high)
+  expect (chosen.mark == :stowed) == (position.elevation < 0)
+  if chosen.mark == :stowed {
+    expect chosen.state != :shading
+    expect chosen.angle == max(stops.low, min(stops.high, 0))
+    return
+  }
+
+  best = best_angle(layout, position)
+  tracking_share = shaded_share(layout, position, best)
+  if tracking_share.abs() > tie {
+    expect (chosen.mark == :backtracking) == (tracking_share > 0.0)
+  }
+
+  angle = F64(chosen.angle)
+  share = shaded_share(layout, position, angle)
+  if share.abs() > tie { expect (chosen.state == :shading) == (share > 0.0) }
+
+  // A row that shades is on the stop that keeps it from lying parallel to the ground.
+  if chosen.state == :shading {
+    expect (chosen.angle == stops.low and layout.slope_across < stops.low)
+      or (chosen.angle == stops.high and layout.slope_across > stops.high)
+  }
+
+  var others: List<Int> = [chosen.angle.units - 1, chosen.angle.units + 1, stops.high.units]
+  for units in stops.low.units..stops.high.units by stride.units { others.push(units) }
+  for units in others {
+    if not (stops.low.units <= units <= stops.high.units) { continue }
+
+    // The shadow clears just as far past the sun, where rounding may gain under a hundredth.
+    other = F64(units) / 100.0
+    is_past_the_sun = (other - best) * (angle - best) < 0.0
+    if is_past_the_sun and chosen.state == :shading { continue }
+
+    slack = if is_past_the_sun and chosen.mark == :backtracking { 0.01 } else { 0.0 }
+    if (other - best).abs() < (angle - best).abs() - slack - 1e-9 {
+      expect shaded_share(layout, position, other) > -tie
+    }
+  }
+}
