@@ -32,5 +32,7 @@
 - A sun at an elevation of exactly 0.000 is up.
 - If the clocks skip the whole date range, as Samoa's did on 30 December 2011, the table has only
   its heading.
+- A day starts when the clocks first reach it. If they then go back over midnight, the repeated
+  part of the evening before is in the new day's table.
 - An offset from UTC that has seconds, as some old ones do, is printed with them.
 - If an option is given twice, its last value is used.

@@ -15,9 +15,26 @@ pub data Schedule { start: Moment, end: Moment, step: Step }
 
 // Returns the schedule from the start of the first day to the end of the last, by the local clocks.
 pub fn of_days(clocks: Zone, first: Day, last: Day, step: Step) -> Schedule {
+  claim result.spans(clocks, first, last) and result.step == step
+
   day_after = last.plus_days(1) else panic("a Day is before the year 9999")
   Schedule { start: clocks.start_of_day(first), end: clocks.start_of_day(day_after), step }
 }
+
+// Whether it starts the moment that the clocks first reach one day, and ends the moment that they
+// first pass the other.
+pub spec fn Schedule.spans(self, clocks: Zone, first: Day, last: Day) -> Bool {
+  day_at(clocks, @start) >= time.epoch_day(first)
+    and day_at(clocks, @end) > time.epoch_day(last)
+    and (every at: Moment {
+      if at < @start { day_at(clocks, at) < time.epoch_day(first) }
+    })
+    and (every at: Moment {
+      if at < @end { day_at(clocks, at) <= time.epoch_day(last) }
+    })
+}
+
+spec fn day_at(clocks: Zone, at: Moment) -> Int { time.epoch_day(clocks.to_local(at).date) }
 
 pub fn Schedule.count(self) -> Int {
   // It counts each step that's before the end, and no other.

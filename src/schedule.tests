@@ -1,3 +1,5 @@
+import tzdata
+import ./clock_model { date_named, moment_named }
 import ./local_time
 
 fn day(text: Str) -> Day { time.Date.parse(text) else panic("that's a date") }
@@ -38,4 +40,43 @@ test "the first and last days work in the farthest zones" {
   offset = each("+23:59", "-23:59")
   date = each("0001-01-01", "9998-12-31")
   expect times(offset, date, date, 23h) == ["{date}T00:00:00{offset}", "{date}T23:00:00{offset}"]
+}
+
+test "when the clocks go back over midnight, the repeated hour is in the new day's table" {
+  expect times("America/St_Johns", "2006-10-28", "2006-10-28", 1h).size == 24
+  expect times("America/St_Johns", "2006-10-29", "2006-10-29", 1h).first_items(3).join(" ")
+    == "2006-10-29T00:00:00-02:30 2006-10-29T00:00:00-03:30 2006-10-29T01:00:00-03:30"
+  expect times("America/St_Johns", "2006-10-29", "2006-10-29", 30m)[1]
+    == "2006-10-28T23:30:00-03:30"
+}
+
+// Returns the time as the table would print it, which has to name that very moment.
+fn printed(clocks: Zone, at: Moment) -> Text {
+  text = local_time.format(clocks, at)
+  expect moment_named(text) == at
+  text
+}
+
+test "at every clock change in every zone, times read back and the day has the right ends" {
+  set_time_limit(120s)
+  var checked = 0
+  for name in tzdata.names() {
+    clocks = local_time.parse_zone(name) else panic("that's a zone")
+    for change in clock_model.changes(clocks) {
+      for at in [change - 1s, change] {
+        date = date_named(printed(clocks, at))
+        steps = of_days(clocks, date, date, 1s)
+        expect date_named(printed(clocks, steps.at(0) - 1s)) < date
+        expect date_named(printed(clocks, steps.at(0))) == date
+
+        last = steps.at(steps.count() - 1)
+        expect date_named(printed(clocks, last)) == date
+        expect date_named(printed(clocks, last + 1s)) > date
+      }
+
+      checked += 1
+    }
+  }
+
+  expect checked > 30_000
 }
