@@ -1,4 +1,6 @@
 // The table of commanded angles.
+part proofs/words
+
 import zone { Zone }
 import ./drive { Stops }
 import ./local_time
@@ -30,8 +32,30 @@ fn heading() -> Text {
 }
 
 fn line(tracker: Tracker, at: Moment) -> Text {
+  spec seen = sun.position(tracker.site, at)
+  spec chosen = drive.command(tracker.layout, tracker.stops, seen)
+
+  // Split at its spaces, the line has the step's time, the sun at that time, and the command for
+  // that sun, in the heading's order.
+  claim result.bytes.word_list()
+    == local_time.format(tracker.clocks, at).bytes.word_list() + [
+      fixed_point_text(seen.azimuth.units, 3),
+      fixed_point_text(seen.elevation.units, 3),
+      fixed_point_text(chosen.angle.units, 2),
+      chosen.mark.name.bytes,
+      chosen.state.name.bytes,
+    ]
+
   position = sun.position(tracker.site, at)
   command = drive.command(tracker.layout, tracker.stops, position)
+  proof {
+    a_number_is_a_word(position.azimuth.units, 3)
+    a_number_is_a_word(position.elevation.units, 3)
+    a_number_is_a_word(command.angle.units, 2)
+    a_word_is_not_split(command.mark.name.bytes)
+    a_word_is_not_split(command.state.name.bytes)
+  }
+
   columns(
     local_time.format(tracker.clocks, at),
     position.azimuth.text(),
@@ -43,6 +67,15 @@ fn line(tracker: Tracker, at: Moment) -> Text {
 }
 
 fn columns(time: Str, azimuth: Str, elevation: Str, angle: Str, mark: Str, state: Str) -> Text {
+  claim result.bytes.word_list()
+    == time.bytes.word_list()
+      + azimuth.bytes.word_list()
+      + elevation.bytes.word_list()
+      + angle.bytes.word_list()
+      + mark.bytes.word_list()
+      + state.bytes.word_list()
+
+  proof columns_stay_apart(time, azimuth, elevation, angle, mark, state)
   numbers = "{azimuth.pad_start(11)}  {elevation.pad_start(13)}  {angle.pad_start(6)}"
   "{time.pad_end(25)}  {numbers}  {mark.pad_end(12)}  {state}"
 }
