@@ -44,6 +44,28 @@ Options is cli.Cli {
 }
 
 fn main() -> u8 {
+  // The table is for the site, rows, stops and range that the user gave.
+  claim before report.print(tracker, steps) {
+    any cli.read<Options>(_, _, _, _, _) returned options { options.ask_for(tracker, steps) }
+  }
+
+  claim before report.print(tracker, _) {
+    any cli.read<Options>(_, _, _, _, _) returned options {
+      any local_time.parse_zone(name) returned found {
+        name == options.zone and identical(found, some(tracker.clocks))
+      }
+    }
+  }
+
+  // Unless an option or the zone is refused, it prints the table once, and nothing else.
+  claim if cli.read<Options> failed _ or local_time.parse_zone returned none {
+    report.print never called
+  } else {
+    result == 0 and report.print.calls.size == 1
+  }
+
+  claim never uses Console except [report.print, cli.read, cli.report]
+
   options = cli.read<Options>("backtrack") catch e { return cli.report(e) }
   clocks = local_time.parse_zone(options.zone) else {
     message: LogLine = "--zone has to be a name like America/Denver, or an offset like -07:00"
@@ -66,4 +88,18 @@ fn main() -> u8 {
 
   report.print(tracker, steps)
   0
+}
+
+spec fn Options.ask_for(self, tracker: report.Tracker, steps: schedule.Schedule) -> Bool {
+  tracker.site.latitude == @latitude
+    and tracker.site.longitude == @longitude
+    and tracker.layout.azimuth == @azimuth
+    and tracker.layout.slope_along == @slope_along
+    and tracker.layout.slope_across == @slope_across
+    and tracker.layout.spacing == @spacing
+    and tracker.layout.width == @width
+    and tracker.stops.low == @min_angle
+    and tracker.stops.high == @max_angle
+    and steps.spans(tracker.clocks, @from, @to)
+    and steps.step == @step
 }

@@ -22,6 +22,7 @@ pub fn print(tracker: Tracker, steps: Schedule) {
   }
 
   claim Console.print.calls.size == 1 + steps.count()
+  claim never uses Console except [Console.print]
 
   Console.print(heading())
   for index in 0..steps.count() { Console.print(line(tracker, steps.at(index))) }
