@@ -6,12 +6,12 @@ import zone { Zone }
 // seconds, which RFC 3339 doesn't allow.
 pub fn moment_named(text: Str) -> Moment {
   expect text.size is 25 | 28
-  on_the_clock = time.parse("{text[..19]}Z") else panic("that's a date and a time")
+  shown = time.parse("{text[..19]}Z") else panic("that's a date and a time")
   offset = time.TimeOfDay.parse(text[20..]) else panic("that's an offset")
   ahead = 1h * offset.hour + 1m * offset.minute + 1s * offset.second
   match text[19] {
-    '+' => on_the_clock - ahead
-    '-' => on_the_clock + ahead
+    '+' => shown - ahead
+    '-' => shown + ahead
     else => panic("an offset has a sign")
   }
 }
@@ -30,3 +30,15 @@ pub fn changes(clocks: Zone) -> List<Moment> {
 
   found
 }
+
+// Returns the first moment at which the clocks show this date or a later one, by watching them.
+pub fn first_moment_of(clocks: Zone, date: time.Date) -> Moment {
+  midnight = moment_named("{date}T00:00:00+00:00")
+  var at = midnight - 24h
+  while on_the_clock(clocks, at) < midnight { at += 1m }
+  while on_the_clock(clocks, at - 1s) >= midnight { at -= 1s }
+  at
+}
+
+// Returns the moment at which a clock in UTC would show what these clocks do.
+pub fn on_the_clock(clocks: Zone, at: Moment) -> Moment { at + 1s * clocks.offset_at(at).seconds }

@@ -1,7 +1,11 @@
 // These tests run the real main on a simulated machine.
+import random { Rng }
 import time
+import tzdata
+import zone { Zone }
 import server/scenarios { CommandResult, run_command, start_command }
-import ./ray_model { Farm, best_angle, shaded_share, tie }
+import ./clock_model { first_moment_of, moment_named, on_the_clock }
+import ./ray_model { Farm }
 
 // A test changes one of these by giving it again, since an option's last value is the one used.
 const golden = "--latitude 39.74 --longitude -105.18 --zone America/Denver --azimuth 180 "
@@ -39,7 +43,59 @@ test "the panels stay stowed through a polar night, and never stow under a midni
 type DayOfYear = Int where 0 <= it < 365
 type Minutes = Int where 20 <= it <= 300
 
-fn number(text: Str) -> F64 { text.to_float() else panic("that column holds numbers") }
+// What a user asks for, and the clocks that the zone's name should stand for.
+data Request {
+  site: sun.Site,
+  zone_name: Text,
+  clocks: Zone,
+  layout: rows.Layout,
+  stops: drive.Stops,
+  first_day: time.Date,
+  days: Int,
+  step: Duration,
+}
+
+fn days_after(date: time.Date, days: Int) -> time.Date {
+  date.plus_days(days) else panic("that's a date")
+}
+
+fn Request.arguments(self) -> Text {
+  [
+    "--latitude {@site.latitude} --longitude {@site.longitude} --zone {@zone_name}",
+    "--azimuth {@layout.azimuth} --spacing {@layout.spacing} --width {@layout.width}",
+    "--slope-along {@layout.slope_along} --slope-across {@layout.slope_across}",
+    "--min-angle {@stops.low} --max-angle {@stops.high}",
+    "--from {@first_day} --to {days_after(@first_day, @days - 1)} --step {@step.seconds()}s",
+  ].join(" ")
+}
+
+// Runs the tool, reads its table back, and checks every line against the clock and ray models.
+fn check_table(request: Request) {
+  run = run_command(request.arguments())
+  expect run.exit_code == 0 and run.stderr == ""
+
+  start = first_moment_of(request.clocks, request.first_day)
+  end = first_moment_of(request.clocks, days_after(request.first_day, request.days))
+  lines = run.stdout.lines()
+  expect lines.size == 1 + (end - start).seconds().ceil_div(request.step.seconds())
+  for index, line in lines[1..] {
+    [at, azimuth, elevation, angle, mark, state] = line.words().list() else panic("6 columns")
+    moment = start + request.step * index
+    expect moment_named(at) == moment
+    expect time.parse("{at[..19]}Z") == on_the_clock(request.clocks, moment)
+
+    position = sun.position(request.site, moment)
+    expect azimuth == position.azimuth.text() and elevation == position.elevation.text()
+
+    printed = drive.Command {
+      angle: rows.Hundredths.read(angle) else panic("that's an angle"),
+      mark: drive.Mark.from_name(mark) else panic("that's a mark"),
+      state: drive.State.from_name(state) else panic("that's a state"),
+    }
+
+    ray_model.check_command(request.layout, request.stops, position, printed, stride: 2)
+  }
+}
 
 test "every printed line keeps the rules, by a traced ray" (
   site: sun.Site,
@@ -49,46 +105,52 @@ test "every printed line keeps the rules, by a traced ray" (
   day: DayOfYear,
   minutes: Minutes,
 ) with scenarios {
-  layout = farm.layout()
-  low = F64(min(one_stop, other_stop))
-  high = F64(max(one_stop, other_stop))
-  start = (time.parse("2027-01-01T00:00:00Z") else panic("that's a time")) + 24h * day
-  arguments = [
-    "--latitude {site.latitude} --longitude {site.longitude} --zone UTC",
-    "--azimuth {layout.azimuth} --spacing {layout.spacing} --width {layout.width}",
-    "--slope-along {layout.slope_along} --slope-across {layout.slope_across}",
-    "--min-angle {low} --max-angle {high}",
-    "--from {time.date(start)} --to {time.date(start + 24h)} --step {minutes}m",
-  ]
+  request = Request {
+    site,
+    zone_name: "UTC",
+    clocks: Zone.new_utc(),
+    layout: farm.layout(),
+    stops: drive.Stops { low: min(one_stop, other_stop), high: max(one_stop, other_stop) },
+    first_day: days_after(time.Date { year: 2027, month: 1, day: 1 }, day),
+    days: 2,
+    step: 1m * minutes,
+  }
 
-  with_tool(() => {
-    run = run_command(arguments.join(" "))
-    expect run.exit_code == 0 and run.stderr == ""
+  with_tool(() => check_table(request))
+}
 
-    lines = run.stdout.lines()
-    expect lines.size == 1 + (2 * 24 * 60).ceil_div(minutes)
-    for index, line in lines[1..] {
-      [at, azimuth, elevation, angle_text, mark, state] =
-        line.words().list() else panic("6 columns")
-      moment = start + 1m * minutes * index
-      expect time.parse(at) == moment
+// Its range has the given day in it, or ends just before it.
+fn random_request(edit rng: Rng, zone_name: Str, clocks: Zone, day: time.Date) -> Request {
+  Request {
+    site: sun.Site { latitude: 180.0 * rng.float() - 90.0, longitude: 360.0 * rng.float() - 180.0 },
+    zone_name,
+    clocks,
+    layout: ray_model.random_layout(edit rng),
+    stops: ray_model.random_stops(edit rng),
+    first_day: days_after(day, -rng.between(0, 1)),
+    days: rng.between(1, 3),
+    step: if rng.chance(0.5) { 30m * rng.between(1, 4) } else { 1s * rng.between(1200, 18_000) },
+  }
+}
 
-      position = sun.position(site, moment)
-      expect azimuth == position.azimuth.text() and elevation == position.elevation.text()
+test "so does a table around a clock change, in any zone" (seed: Int) with scenarios {
+  var rng = random.new(seed)
+  name = rng.choice(tzdata.names()) else panic("there are zones")
+  clocks = tzdata.load(name) else panic("that's a zone")
+  change = rng.choice(clock_model.changes(clocks)) else Moment.epoch()  // Some never change.
+  request = random_request(edit rng, name, clocks, time.date(on_the_clock(clocks, change)))
+  with_tool(() => check_table(request))
+}
 
-      angle = number(angle_text)
-      expect low <= angle <= high
-      expect (state != "free") == (angle == low or angle == high)
-      expect (mark == "stowed") == (number(elevation) < 0.0)
-      if mark == "stowed" { continue }
-
-      share = shaded_share(layout, position, angle)
-      if share.abs() > tie { expect (state == "shading") == (share > 0.0) }
-
-      tracking_share = shaded_share(layout, position, best_angle(layout, position))
-      if tracking_share.abs() > tie { expect (mark == "backtracking") == (tracking_share > 0.0) }
-    }
-  })
+test "so does a table at any fixed offset, in any year" (seed: Int) with scenarios {
+  var rng = random.new(seed)
+  minutes = rng.between(-1439, 1439)
+  sign = if minutes < 0 { "-" } else { "+" }
+  name = "{sign}{(minutes.abs() / 60).zero_pad(2)}:{(minutes.abs() % 60).zero_pad(2)}"
+  clocks = Zone.from_changes(zone.Offset { seconds: 60 * minutes, name: "" }, [])
+  day = days_after(time.Date { year: 1, month: 1, day: 2 }, rng.below(9997 * 365))
+  request = random_request(edit rng, name, clocks, day)
+  with_tool(() => check_table(request))
 }
 
 table Mistake   | arguments: Str       | message: Str {
