@@ -30,6 +30,8 @@
 - The sun is a point, a panel is a thin sheet that's centred on its axle, and the rows are endless
   and all turn together. A shadow that just touches the next row's edge doesn't shade it.
 - A sun at an elevation of exactly 0.000 is up.
+- A sun that's straight along the axles lights no panel and casts no shadow across the rows. The
+  step is marked as tracking, and the panels lie as near parallel to the ground as they can.
 - If the clocks skip the whole date range, as Samoa's did on 30 December 2011, the table has only
   its heading.
 - A day starts when the clocks first reach it. If they then go back over midnight, the repeated

@@ -38,6 +38,22 @@ test "when the sun grazes the slope, the panels lie parallel to it" {
   expect summary(layout, usual, east(7.13)) == "7.13 backtracking free"
 }
 
+test "a shadow that just touches the next row doesn't shade it" {
+  wide = Stops { low: -90, high: 90 }
+  expect summary(flat, wide, east(30)) == "-60.00 tracking free"
+  expect summary(flat, wide, west(30)) == "60.00 tracking free"
+}
+
+test "a sun that's straight along the axle shades nothing, so it isn't backtracking" {
+  azimuth: sun.Degrees = each(0, 37, 90, 180, 270)
+  elevation: sun.Degrees = each(0, 10, 20, 33)
+  position = sun.Position { azimuth, elevation }
+  uphill = Layout { ..flat, azimuth: F64(azimuth), slope_along: -F64(elevation), slope_across: 3 }
+  downhill = Layout { ..uphill, azimuth: F64((azimuth + 180) % 360), slope_along: F64(elevation) }
+  expect summary(uphill, usual, position) == "3.00 tracking free"
+  expect summary(downhill, usual, position) == "3.00 tracking free"
+}
+
 test "a drive that can't turn parallel to the ground is pinned, and says that it shades" {
   layout = Layout { ..flat, slope_across: 20 }
   expect summary(layout, Stops { low: -10, high: 10 }, east(20)) == "10.00 backtracking shading"

@@ -6,7 +6,8 @@ import extra/space
 import ./rows { Angle, Hundredths, Layout }
 import ./sun { Position }
 
-// The rotation that faces the sun most squarely, from -180 to 180 degrees.
+// The rotation that faces the sun most squarely, from -180 to 180 degrees. If the sun is
+// straight along the axle then none is better than another, and it's parallel to the ground.
 pub spec fn true_tracking(layout: Layout, position: Position) -> F64 {
   bearing = space.direction_from_degrees(F64(position.azimuth))
   height = space.direction_from_degrees(F64(position.elevation))
@@ -15,6 +16,8 @@ pub spec fn true_tracking(layout: Layout, position: Position) -> F64 {
   axle =
     space.Quat.from_euler(:zxy, -layout.azimuth.to_radians(), -layout.slope_along.to_radians(), 0.0)
   right_along_up = axle.inverse().rotate(east_north_up)
+  if right_along_up.x.abs() + right_along_up.z.abs() < 1e-12 { return F64(layout.slope_across) }
+
   space.angle_of(vec2(right_along_up.z, right_along_up.x)).to_degrees()
 }
 

@@ -42,8 +42,16 @@ pub fn Layout.cross_section(self, position: sun.Position) -> CrossSection {
   // normal. It's reached from east, north and up by turning clockwise, and then dipping the axle.
   tracker = space.Quat.from_euler(:zxy, -@azimuth.to_radians(), -@slope_along.to_radians(), 0.0)
   toward_sun = tracker.inverse().rotate(position.direction())
+
+  // A sun that's straight along the axle sees every panel edge on, and only rounding errors are
+  // left to give it an angle. Taking the ground's means that nothing shades.
+  is_along_axle = toward_sun.x.abs() + toward_sun.z.abs() < 1e-12
   CrossSection {
-    sun_angle: space.angle_of(vec2(toward_sun.z, toward_sun.x)).to_degrees(),
+    sun_angle: if is_along_axle {
+      F64(@slope_across)
+    } else {
+      space.angle_of(vec2(toward_sun.z, toward_sun.x)).to_degrees()
+    },
     ground: @slope_across,
     coverage: @width / @spacing * foreshortening(F64(@slope_across)),
   }
