@@ -190,6 +190,35 @@ test "a slope that's left out isn't taken to be flat" with scenarios {
   })
 }
 
+test "nor has any other option a default" with scenarios {
+  words = golden.words().list()
+  with_tool(() => {
+    for at in 0..words.size by 2 {
+      others = "{words[..at].join(" ")} {words[at + 2..].join(" ")}"
+      expect run_command(others.trim())
+        == CommandResult { exit_code: 2, stderr: "backtrack: {words[at]} is needed (see --help)\n" }
+    }
+  })
+}
+
+test "options at the very ends of their ranges still get a table" with scenarios {
+  extreme = each(
+    "--latitude 90 --longitude 180 --azimuth 360",
+    "--latitude -90 --longitude -180 --azimuth 0",
+    "--spacing 1.7e308 --width 5e-324",
+    "--spacing 1 --width 0.9999999999999999",
+    "--slope-along 89.99999999999999 --slope-across -89.99",
+    "--min-angle 90 --max-angle 90",
+    "--from 0001-01-01 --to 0001-01-01 --zone Asia/Manila",
+    "--from 9998-12-31 --to 9998-12-31",
+  )
+
+  with_tool(() => {
+    run = run_command("{golden} {extreme}")
+    expect run.exit_code == 0 and run.stderr == "" and run.stdout.lines().size == 1 + 8
+  })
+}
+
 test "a reader that goes away ends the tool with 141" with scenarios {
   with_tool(() => {
     process = start_command(golden)

@@ -37,6 +37,19 @@ test "the air lifts a sun on the horizon by about 34 minutes of arc" {
   expect refraction(-5.11) == 0.0
 }
 
+// The test against the Almanac, below, takes its refraction from the program.
+test "refraction agrees with Bennett's formula, which starts from the height that's seen" {
+  // His formula is only for a sun that's seen above the horizon, as this one is from -0.5.
+  for tenths in -5..=900 {
+    airless = F64(tenths) / 10.0
+    apparent = airless + refraction(airless)
+    arc_minutes = 1.0 / (apparent + 7.31 / (apparent + 4.4)).to_radians().tan()
+    expect (60.0 * refraction(airless)).is_near(arc_minutes, 0.1)
+  }
+
+  expect refraction(-0.833) > 0.6 and refraction(-0.834) == 0.0
+}
+
 // The Astronomical Almanac's short formulas, which give the direction to the sun without air.
 fn almanac_direction(site: Site, at: Moment) -> Vec3<F64> {
   days = F64(at.seconds()) / 86_400.0 - 10_957.5
@@ -73,4 +86,13 @@ test "any place and time gives angles in range" (site: Site, at: Moment) {
   sun = position(site, at)
   expect 0 <= sun.azimuth < 360
   expect -90 <= sun.elevation <= 90
+}
+
+test "a sun that passes due north goes from 359.999 to 0.000, and never to 360" {
+  // Each step east turns the midnight sun by less than a thousandth of a degree.
+  azimuths = List.filled_by(1000, step => {
+    seen(69.65, 18.5 + F64(step) / 2000.0, "2027-06-21T00:46:30+02:00").azimuth
+  })
+
+  expect azimuths.has(359.999) and azimuths.has(0) and not azimuths.has(360)
 }
