@@ -45,19 +45,46 @@ and the last, and gets worse far from them. The angles leave no margin for that,
 the survey or the drive. To get one, add a little to `--width`.
 
 ## What's proved
-- A commanded angle is always within the stops.
-- By the program's shadow test, a row only shades its neighbour when it's on a stop, and the command
-  is then flagged as shading. If the stops let the panels lie parallel to the ground, it never does.
+"Shades" and "true tracking" here mean the formulas in src/optics.stet. The program has its own
+code for both, which is proved to agree with them.
+
+Of each command:
+- The angle is always within the stops.
+- A row only shades its neighbour when it's on the stop nearest to lying parallel to the ground,
+  and it's flagged as shading just when it does. If the stops let it lie parallel, it never shades.
 - A step is stowed just when the sun's elevation is below 0. Otherwise it's backtracking just when
-  the shadow test says that true tracking would shade.
-- By day, a row that isn't shading is at the true tracking angle, as rounded and limited by the
-  stops, or else one more hundredth of a degree toward that would shade.
-- After the heading, one line is printed for each step from the start up to the end, in order, and
-  each step is at least a second later than the one before.
+  true tracking would shade.
+- A stowed row is as near to level as the stops allow.
+- By day, a row is at the true tracking angle, as rounded and limited by the stops, whenever that's
+  clear. Otherwise it's between there and lying parallel to the ground, or as near as it can get.
+- A row that has backed away from that angle, and is clear, gives up no more than a hundredth of a
+  degree: one more hundredth toward it would shade, and so would any angle that catches as much
+  light as that one does.
+
+Of the table:
+- Unless an option or the zone is refused, it's printed once, for the site, zone, rows, stops,
+  dates and step that were read, and nothing else is printed.
+- The first step is the moment that the local clocks first reach `--from`. The rest follow one
+  `--step` apart, for as long as the clocks have never passed `--to`.
+- After the heading, one line is printed for each step, in order, and each step is at least a
+  second later than the one before.
+- After its time, a line's columns are the sun's azimuth and elevation as worked out for that step,
+  and then the angle, mark and flag of the command for that sun.
 
 ## What's only tested
-- The shadow test and the true tracking angle, against rays traced in three dimensions.
-- The sun's position, against published examples and the Astronomical Almanac's formulas.
-- Reading the options, finding where local days start and end, the stow angle, and the text of each
-  line. Generated tables are read back, and each line is checked against the rules above.
-- That the program doesn't panic. The proofs are about the calls that return.
+- That the formulas in src/optics.stet describe real shadows. The prover doesn't know what a cosine
+  is, so the code is compared with rays traced in three dimensions. A shadow that ends within a
+  millionth of a panel's width from the next row's edge is a tie there, and may go either way.
+- That an angle nearer the sun catches more light. The proof counts light on either side of a
+  panel, so tests also search the drive's travel for a clear angle that's nearer the sun.
+- The sun's position, against published examples, Bennett's formula for refraction, and the
+  Astronomical Almanac's formulas from 1950 to 2050.
+- Turning the command line's text into options and a zone, and refusing wrong ones.
+- The heading, and the text of a line's time. Times are read back at every clock change in every
+  zone up to 2040. The zones' rules come from the tz database, and are taken on trust.
+- The whole program at once. Generated tables, in any zone and at any fixed offset, are read back,
+  and each line is checked against the rules above.
+- That the program ends and doesn't panic. The proofs are about the calls that return.
+
+## What's checked as it runs
+The options' ranges, and that the sun's angles are finite numbers.
