@@ -56,14 +56,14 @@ Of each command:
   true tracking would shade.
 - A stowed row is as near to level as the stops allow.
 - By day, a row is at the true tracking angle, as rounded and limited by the stops, whenever that's
-  clear. Otherwise it's between there and lying parallel to the ground, or as near as it can get.
+  clear. Otherwise it only backs away toward lying parallel to the ground, and never past that.
 - A row that has backed away from that angle, and is clear, gives up no more than a hundredth of a
   degree: one more hundredth toward it would shade, and so would any angle that catches as much
   light as that one does.
 
 Of the table:
 - Unless an option or the zone is refused, it's printed once, for the site, zone, rows, stops,
-  dates and step that were read, and nothing else is printed.
+  dates and step that were read, and nothing else goes to standard output.
 - The first step is the moment that the local clocks first reach `--from`. The rest follow one
   `--step` apart, for as long as the clocks have never passed `--to`.
 - After the heading, one line is printed for each step, in order, and each step is at least a
