@@ -66,6 +66,31 @@ test "a row that can't turn parallel to the ground doesn't swing past the sun to
   expect shaded_share(layout, east(70), -60.0) < 0.0
 }
 
+test "a sun that's behind the panels is followed to the nearer stop, whichever way round" {
+  // The rows climb toward a low sun. True tracking is -175.61 degrees, and then 175.61.
+  uphill = Layout { ..flat, slope_along: -15.0 }
+  before_noon = sun.Position { azimuth: 179, elevation: 1.87 }
+  after_noon = sun.Position { azimuth: 181, elevation: 1.87 }
+  expect summary(uphill, Stops { low: -45, high: 60 }, before_noon) == "60.00 tracking pinned"
+  expect summary(uphill, Stops { low: -60, high: 45 }, after_noon) == "-60.00 tracking pinned"
+  expect summary(uphill, usual, before_noon) == "-60.00 tracking pinned"
+  expect summary(uphill, usual, after_noon) == "60.00 tracking pinned"
+}
+
+test "a sun that's straight behind the panels is as much at -180 degrees as at 180" {
+  layout = Layout { azimuth: 161.0, slope_along: -20.3, slope_across: 0, spacing: 5.0, width: 0.05 }
+  position = sun.Position { azimuth: 161, elevation: 20.285 }
+  expect summary(layout, Stops { low: 0, high: 0.01 }, position) == "0.01 tracking pinned"
+  expect summary(layout, Stops { low: -0.01, high: 0 }, position) == "-0.01 tracking pinned"
+}
+
+test "a row doesn't shade from one stop while the other is both clear and nearer the sun" {
+  layout = Layout { ..flat, slope_along: -30.0, width: 3.96 }
+  position = sun.Position { azimuth: 171, elevation: 10 }
+  expect shaded_share(layout, position, 20.0) > 0.0 and shaded_share(layout, position, 60.0) < 0.0
+  expect summary(layout, Stops { low: 20, high: 60 }, position) == "60.00 backtracking pinned"
+}
+
 test "a drive that can't get level stows on the nearest stop" {
   expect summary(flat, Stops { low: 5, high: 60 }, east(-20)) == "5.00 stowed pinned"
   expect summary(flat, Stops { low: -60, high: -5 }, east(-20)) == "-5.00 stowed pinned"
