@@ -40,10 +40,12 @@ pub fn command(layout: Layout, stops: Stops, position: sun.Position) -> Command 
     }
   }
 
-  // A tracking panel faces the sun as nearly as the stops allow.
+  // A tracking panel faces the sun as nearly as the stops allow, whichever way round that is.
+  claim if result.mark == :tracking { is_nearest_the_sun(layout, stops, position, result.angle) }
   claim if result.mark == :tracking { result.angle == goal }
 
   // So does any other, if that's clear.
+  claim if is_up { is_nearest_the_sun(layout, stops, position, goal) }
   claim if is_up and not optics.shades(layout, position, goal) { result.angle == goal }
 
   // It only backtracks toward lying parallel to the ground, and never past that. A row that still
@@ -132,8 +134,31 @@ spec fn held_within(stops: Stops, angle: Hundredths) -> Angle {
 
 // True tracking, to the nearest hundredth of a degree and as far as the stops allow.
 spec fn nearest_to_true_tracking(layout: Layout, stops: Stops, position: sun.Position) -> Angle {
-  rounded = Hundredths.from_float(optics.true_tracking(layout, position), :half_even)
-  held_within(stops, rounded else 0)  // The code panics if the angle isn't finite.
+  held_within(stops, rounded_true_tracking(layout, position))
+}
+
+spec fn rounded_true_tracking(layout: Layout, position: sun.Position) -> Hundredths {
+  // The code panics if the angle isn't finite.
+  Hundredths.from_float(optics.true_tracking(layout, position), :half_even) else 0
+}
+
+// Whether no angle that the drive can reach is a smaller turn from true tracking than this one.
+spec fn is_nearest_the_sun(
+  layout: Layout,
+  stops: Stops,
+  position: sun.Position,
+  angle: Angle,
+) -> Bool {
+  best = rounded_true_tracking(layout, position)
+  every other: Angle {
+    if stops.low <= other <= stops.high { turn_between(angle, best) <= turn_between(other, best) }
+  }
+}
+
+// How far apart two angles are, by the shorter way round.
+spec fn turn_between(one: Hundredths, other: Hundredths) -> Hundredths {
+  one_way = if one < other { other - one } else { one - other }
+  if one_way <= 180 { one_way } else { 360 - one_way }
 }
 
 // The angle that's a hundredth of a degree nearer to the goal.

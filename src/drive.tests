@@ -1,5 +1,5 @@
 import random
-import ./ray_model { Farm, best_angle, daytime_suns, shaded_share, tie }
+import ./ray_model { Farm, best_angle, daytime_suns, shaded_share, tie, turn_from }
 
 const flat = Layout { azimuth: 180.0, slope_along: 0.0, slope_across: 0, spacing: 4.0, width: 2.0 }
 const usual = Stops { low: -60, high: 60 }
@@ -125,8 +125,14 @@ test "traced rays confirm the mark, the shadow, and that no nearer angle is clea
       expect chosen.mark == if tracking_share > 0.0 { Mark.backtracking } else { Mark.tracking }
     }
 
-    goal = best.clamp(F64(stops.low), F64(stops.high))
+    (low, high) = (F64(stops.low), F64(stops.high))
+    (from_low, from_high) = (turn_from(best, low).abs(), turn_from(best, high).abs())
+    goal = if low <= best <= high { best } else if from_low < from_high { low } else { high }
     if angle.is_near(goal, 0.005 + 1e-9) { continue }
+
+    // A sun that's behind the panels, and midway between the stops, may be followed to either.
+    is_midway_behind = from_low > 90.0 and from_low.is_near(from_high, 0.01 + 1e-9)
+    if is_midway_behind and chosen.state != :free { continue }
 
     expect chosen.mark == :backtracking
     next = angle + 0.01 * (goal - angle).sign()

@@ -94,6 +94,11 @@ pub fn best_angle(layout: Layout, position: sun.Position) -> F64 {
   ray(position).dot(normal(layout, 90.0)).atan2(ray(position).dot(normal(layout, 0.0))).to_degrees()
 }
 
+// Returns how far this angle is from the best one, by the shorter way round. Its sign is the side.
+pub fn turn_from(best: F64, degrees: F64) -> F64 {
+  (degrees - best + 180.0).floor_mod(360.0) - 180.0
+}
+
 // Returns the share of the next row's width that's in shadow. If the shadow falls short, this is
 // negative. It finds where the ray through one row's axle meets the plane of the next row's panel.
 pub fn shaded_share(layout: Layout, position: sun.Position, degrees: F64) -> F64 {
@@ -143,18 +148,23 @@ pub fn check_command(
       or (chosen.angle == stops.high and layout.slope_across > stops.high)
   }
 
+  turn = turn_from(best, angle)
   var others: List<Int> = [chosen.angle.units - 1, chosen.angle.units + 1, stops.high.units]
   for units in stops.low.units..stops.high.units by stride.units { others.push(units) }
   for units in others {
     if not (stops.low.units <= units <= stops.high.units) { continue }
 
-    // The shadow clears just as far past the sun, where rounding may gain under a hundredth.
     other = F64(units) / 100.0
-    is_past_the_sun = (other - best) * (angle - best) < 0.0
-    if is_past_the_sun and chosen.state == :shading { continue }
+    other_turn = turn_from(best, other)
+    is_past_the_sun = other_turn * turn < 0.0
+    is_behind_both = min(turn.abs(), other_turn.abs()) > 90.0
+    if is_past_the_sun and chosen.state == :shading and not is_behind_both { continue }
 
-    slack = if is_past_the_sun and chosen.mark == :backtracking { 0.01 } else { 0.0 }
-    if (other - best).abs() < (angle - best).abs() - slack - 1e-9 {
+    // The shadow clears just as far past the sun, where rounding may gain under a hundredth. It
+    // may gain that too for a sun that's behind the panels, and midway between the stops.
+    may_tie = is_past_the_sun and (chosen.mark == :backtracking or is_behind_both)
+    slack = if may_tie { 0.01 } else { 0.0 }
+    if other_turn.abs() < turn.abs() - slack - 1e-9 {
       expect shaded_share(layout, position, other) > -tie
     }
   }
