@@ -32,6 +32,8 @@
 - A sun at an elevation of exactly 0.000 is up.
 - A sun that's straight along the axles lights no panel and casts no shadow across the rows. The
   step is marked as tracking, and the panels lie as near parallel to the ground as they can.
+- If the sun is behind the panels and the two stops are equally near it, the row goes to the one on
+  the sun's side of level.
 - If the clocks skip the whole date range, as Samoa's did on 30 December 2011, the table has only
   its heading.
 - A day starts when the clocks first reach it. If they then go back over midnight, the repeated

@@ -55,9 +55,10 @@ Of each command:
 - A step is stowed just when the sun's elevation is below 0. Otherwise it's backtracking just when
   true tracking would shade.
 - A stowed row is as near to level as the stops allow.
-- By day, a row is at the true tracking angle, as rounded and limited by the stops, whenever that's
-  clear. Otherwise it only backs away toward lying parallel to the ground, and never past that.
-- A row that has backed away from that angle, and is clear, gives up no more than a hundredth of a
+- By day, a row's goal is the true tracking angle, as rounded, or if that's out of reach, the stop
+  that's nearer to it by either way round. The row is at its goal whenever that's clear. Otherwise
+  it only backs away toward lying parallel to the ground, and never past that.
+- A row that has backed away from its goal, and is clear, gives up no more than a hundredth of a
   degree: one more hundredth toward it would shade, and so would any angle that catches as much
   light as that one does.
 

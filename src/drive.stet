@@ -45,8 +45,9 @@ pub fn command(layout: Layout, stops: Stops, position: sun.Position) -> Command 
   claim if result.mark == :tracking { result.angle == goal }
 
   // So does any other, if that's clear.
-  claim if is_up { is_nearest_the_sun(layout, stops, position, goal) }
-  claim if is_up and not optics.shades(layout, position, goal) { result.angle == goal }
+  claim if is_up and not optics.shades(layout, position, goal) {
+    result.angle == goal and is_nearest_the_sun(layout, stops, position, result.angle)
+  }
 
   // It only backtracks toward lying parallel to the ground, and never past that. A row that still
   // shades has gone as far that way as it can.
@@ -127,9 +128,12 @@ fn best_clear_angle(section: CrossSection, stops: Stops) -> Angle {
   clear
 }
 
-// Where the drive comes to rest if it's turned toward this angle.
+// This angle, or the nearer stop if it's out of reach. A tie goes to the stop on the angle's side.
 spec fn held_within(stops: Stops, angle: Hundredths) -> Angle {
-  if angle < stops.low { stops.low } else if angle > stops.high { stops.high } else { angle }
+  if stops.low <= angle <= stops.high { return angle }
+
+  (to_low, to_high) = (turn_between(angle, stops.low), turn_between(angle, stops.high))
+  if to_low < to_high or (to_low == to_high and angle < stops.low) { stops.low } else { stops.high }
 }
 
 // True tracking, to the nearest hundredth of a degree and as far as the stops allow.
@@ -170,7 +174,12 @@ fn facing_sun(section: CrossSection) -> Hundredths {
   Hundredths.from_float(section.sun_angle, :half_even) else panic("the sun's angle is finite")
 }
 
-fn Stops.nearest(self, angle: Hundredths) -> Angle { angle.clamp(@low, @high) }
+// An angle that's far enough past one stop has come round toward the other.
+fn Stops.nearest(self, angle: Hundredths) -> Angle {
+  if angle - @high > @low + 360 - angle { return @low }
+  if @low - angle > angle + 360 - @high { return @high }
+  angle.clamp(@low, @high)
+}
 
 fn Stops.state_without_shade(self, angle: Angle) -> State {
   if angle == @low or angle == @high { :pinned } else { :free }
