@@ -70,7 +70,8 @@ Of the table:
 - After the heading, one line is printed for each step, in order, and each step is at least a
   second later than the one before.
 - After its time, a line's columns are the sun's azimuth and elevation as worked out for that step,
-  and then the angle, mark and flag of the command for that sun.
+  and then the angle, mark and flag of the command for that sun. There's no line break among
+  or after them.
 
 ## What's only tested
 - That the formulas in src/optics.stet describe real shadows. The prover doesn't know what a cosine

@@ -47,6 +47,9 @@ fn line(tracker: Tracker, at: Moment) -> Text {
       chosen.state.name.bytes,
     ]
 
+  // It's one line, so long as the time's text is.
+  claim if is_one_line(local_time.format(tracker.clocks, at)) { is_one_line(result) }
+
   position = sun.position(tracker.site, at)
   command = drive.command(tracker.layout, tracker.stops, position)
   proof {
@@ -75,6 +78,15 @@ fn columns(time: Str, azimuth: Str, elevation: Str, angle: Str, mark: Str, state
       + angle.bytes.word_list()
       + mark.bytes.word_list()
       + state.bytes.word_list()
+
+  claim if is_one_line(time)
+      and is_one_line(azimuth)
+      and is_one_line(elevation)
+      and is_one_line(angle)
+      and is_one_line(mark)
+      and is_one_line(state) {
+    is_one_line(result)
+  }
 
   proof columns_stay_apart(time, azimuth, elevation, angle, mark, state)
   numbers = "{azimuth.pad_start(11)}  {elevation.pad_start(13)}  {angle.pad_start(6)}"

@@ -5,6 +5,10 @@ spec fn is_word(text: [u8]) -> Bool {
   text.size > 0 and every c in text { c > ' ' }
 }
 
+spec fn is_one_line(text: [u8]) -> Bool {
+  every c in text { c != '\n' and c != '\r' }
+}
+
 proof fn a_word_is_not_split(text: [u8]) {
   require is_word(text)
   claim text.word_list() == [text]
@@ -22,6 +26,7 @@ proof fn padding_adds_no_word(text: [u8], width: Int) {
 
 proof fn a_number_is_a_word(units: Int, places: Int) {
   claim fixed_point_text(units, places).word_list() == [fixed_point_text(units, places)]
+  claim is_one_line(fixed_point_text(units, places))
 }
 
 proof fn columns_stay_apart(a: [u8], b: [u8], c: [u8], d: [u8], e: [u8], f: [u8]) {
