@@ -26,9 +26,21 @@ awk '
   }
 ' year
 
-# A table that couldn't be written isn't reported as a success.
-if [ -w /dev/full ]; then
+# Runs it on a full disk, with 10 seconds of CPU time, and expects it to report lost output.
+fails_on_full_disk() {
   code=0
-  backtrack --from 2027-01-01 --to 2027-01-01 --step 1h > /dev/full 2> err || code=$?
+  (ulimit -t 10; backtrack "$@") > /dev/full 2> err || code=$?
   [ "$code" = 101 ] || { echo "expected exit code 101, but got $code: $(cat err)"; exit 1; }
+
+  # In some builds the runtime ends a program that has lost 64 MB, but with a message of its own.
+  [ "$(cat err)" = 'backtrack: "standard output": the disk is full' ] ||
+    { echo "wrong message: $(cat err)"; exit 1; }
+}
+
+if [ -w /dev/full ]; then
+  # A table that couldn't be written isn't reported as a success.
+  fails_on_full_disk --from 2027-01-01 --to 2027-01-01 --step 1h
+
+  # It stops there, and doesn't first work out the rest, which here would take hours.
+  fails_on_full_disk --from 2027-01-01 --to 2126-12-31 --step 1s
 fi
