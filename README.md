@@ -21,7 +21,8 @@ time                       sun_azimuth  sun_elevation   angle  mark          dri
 ```
 
 `drive` is `pinned` when the angle is on a stop, and `shading` when it's on a stop and the shadow
-reaches the next row. It exits with 2 for a wrong option, and 101 if the table couldn't be written.
+reaches the next row. It exits with 2 for a wrong option, and with 101 as soon as the table can't be
+written. If a reader such as `head` closes the pipe, it exits quietly with 141.
 
 ## Options
 All of them are required. Angles are in degrees, and right and left are as you look along a row
@@ -68,7 +69,7 @@ Of the table:
 - The first step is the moment that the local clocks first reach `--from`. The rest follow one
   `--step` apart, for as long as the clocks have never passed `--to`.
 - After the heading, one line is printed for each step, in order, and each step is at least a
-  second later than the one before.
+  second later than the one before. It only stops short if output is lost, and then exits with 101.
 - After its time, a line's columns are the sun's azimuth and elevation as worked out for that step,
   and then the angle, mark and flag of the command for that sun. There's no line break among
   or after them.
@@ -84,6 +85,7 @@ Of the table:
 - Turning the command line's text into options and a zone, and refusing wrong ones.
 - The heading, and the text of a line's time. Times are read back at every clock change in every
   zone up to 2040. The zones' rules come from the tz database, and are taken on trust.
+- That it stops promptly on a full disk, and its exit codes for a wrong option and a closed pipe.
 - The whole program at once. Generated tables, in any zone and at any fixed offset, are read back,
   and each line is checked against the rules above.
 - That the program ends and doesn't panic. The proofs are about the calls that return.

@@ -1,5 +1,6 @@
 // The command line.
 import cli
+import io
 import ./drive
 import ./local_time
 import ./report
@@ -57,11 +58,12 @@ fn main() -> u8 {
     }
   }
 
-  // Unless an option or the zone is refused, it prints the table once, and nothing else.
+  // Unless an option or the zone is refused, it prints the table once, and nothing else. It exits
+  // with 0 only if none of that was lost.
   claim if cli.read<Options> failed _ or local_time.parse_zone returned none {
     report.print never called
   } else {
-    result == 0 and report.print.calls.size == 1
+    report.print.calls.size == 1 and result == if report.print failed _ { 101 } else { 0 }
   }
 
   claim never uses Console except [report.print, cli.read, cli.report]
@@ -86,7 +88,7 @@ fn main() -> u8 {
     stops: drive.Stops { low: options.min_angle, high: options.max_angle },
   }
 
-  report.print(tracker, steps)
+  report.print(tracker, steps) catch e { return io.report(101, "backtrack: {e}") }
   0
 }
 

@@ -1,6 +1,7 @@
 // The table of commanded angles.
 part proofs/words
 
+import io
 import zone { Zone }
 import ./drive { Stops }
 import ./local_time
@@ -10,22 +11,28 @@ import ./sun { Site }
 
 pub data Tracker { site: Site, clocks: Zone, layout: Layout, stops: Stops }
 
-pub fn print(tracker: Tracker, steps: Schedule) {
+// Fails, without working out the rest of the table, once standard output can't be written.
+pub fn print(tracker: Tracker, steps: Schedule) fails io.Error {
   // After the heading there's one line for each step, in order, and nothing else.
-  claim before Console.print(text) {
-    spec done = Console.print.calls.size
+  claim before Stdout.write(text) {
+    spec done = Stdout.write.calls.size
     if done == 0 {
-      text == heading()
+      text == heading().bytes + "\n"
     } else {
-      done <= steps.count() and text == line(tracker, steps.at(done - 1))
+      done <= steps.count() and text == line(tracker, steps.at(done - 1)).bytes + "\n"
     }
   }
 
-  claim Console.print.calls.size == 1 + steps.count()
-  claim never uses Console except [Console.print]
+  claim if succeeds { Stdout.write.calls.size == 1 + steps.count() }
+  claim never uses Console except [Stdout.write, Stdout.flush]
 
-  Console.print(heading())
-  for index in 0..steps.count() { Console.print(line(tracker, steps.at(index))) }
+  // It fails just when output was lost.
+  claim fails == (Stdout.flush returned :failed(_))
+
+  io.with_stdout(add => {
+    add("{heading()}\n")
+    for index in 0..steps.count() { add("{line(tracker, steps.at(index))}\n") }
+  })
 }
 
 fn heading() -> Text {
