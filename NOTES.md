@@ -10,7 +10,13 @@
 - **Where does the date range end?** Here both dates are whole local days, and the midnight after
   the last one isn't a step. So the tables for two ranges in a row never share a line.
 - **What if the sun is up, but behind the slope?** Here the hill is taken to end somewhere, so the
-  light may still arrive. The panels aren't stowed, and keep their shadows off each other.
+  light may still arrive. The panels aren't stowed, and keep their shadows off each other. So they
+  turn away from the ground's angle at sunrise, and back to it as the sun clears the slope. They
+  could lie parallel to the ground until then instead, which would move the drive less.
+- **What if the sun is up, but behind the panels at every angle that the drive can reach?** That
+  happens on rows that climb toward a low sun. Here the row goes to the stop that's nearer the sun,
+  and is marked as usual. So it can swing from one stop to the other in a single step, with no
+  direct light to gain. It could lie parallel to the ground instead.
 - **Which angle is "stowed"?** Here it's level, or the stop nearest to level if the drive can't
   get there.
 - **What if a stop keeps a row from getting clear?** Here it only backtracks toward lying parallel
