@@ -69,10 +69,7 @@ pub fn command(layout: Layout, stops: Stops, position: sun.Position) -> Command 
     }
   }
 
-  if position.elevation < 0 {
-    angle = stops.nearest(0)
-    return Command { angle, mark: :stowed, state: stops.state_without_shade(angle) }
-  }
+  if position.elevation < 0 { return stowed(stops) }
 
   view = layout.cross_section(position)
   angle = best_clear_angle(view, stops)
@@ -91,6 +88,37 @@ pub fn command(layout: Layout, stops: Stops, position: sun.Position) -> Command 
     mark: if view.true_tracking_shades() { :backtracking } else { :tracking },
     state: if view.shades(angle) { :shading } else { stops.state_without_shade(angle) },
   }
+}
+
+// A motor on surveyed ground. Its gaps are those on either side of any of its rows, from left to
+// right. Each is the layout that the farm would have if all its gaps were like that one.
+pub data Drive { name: Text, stops: Stops, gaps: List<Layout> }
+  where gaps.size > 0,
+    every gap in gaps {
+      gap.is_parallel_to(gaps[0]) and stops.low <= gap.slope_across <= stops.high
+    }
+
+pub fn Drive.command(self, position: sun.Position) -> Command {
+  if position.elevation < 0 { return stowed(@stops) }
+
+  leftmost = @gaps[0]
+  sun_angle = leftmost.sun_angle(position)
+  var angle = @stops.nearest(facing_sun(leftmost.cross_section_at(sun_angle))), mark = Mark.tracking
+  for gap in @gaps {
+    section = gap.cross_section_at(sun_angle)
+    if not section.true_tracking_shades() { continue }
+
+    // Backing away for this gap only narrows the shadow, so the earlier gaps stay clear.
+    mark = :backtracking
+    if section.shades(angle) { angle = best_clear_angle(section, @stops) }
+  }
+
+  Command { angle, mark, state: @stops.state_without_shade(angle) }
+}
+
+fn stowed(stops: Stops) -> Command {
+  angle = stops.nearest(0)
+  Command { angle, mark: :stowed, state: stops.state_without_shade(angle) }
 }
 
 // Returns the angle nearest the sun that doesn't shade the next row, on the way from facing the sun

@@ -165,3 +165,40 @@ test "any layout that the options allow gets a command, at any place and time" (
       <= stops.high
   }
 }
+
+fn drive_summary(gaps: List<Layout>, position: sun.Position) -> Text {
+  chosen = Drive { name: "A", stops: usual, gaps }.command(position)
+  "{chosen.angle} {chosen.mark.name} {chosen.state.name}"
+}
+
+test "a drive backs away as far as its tightest gap needs, wherever that gap is" {
+  (wide, falling) = (Layout { ..flat, spacing: 40.0 }, Layout { ..flat, slope_across: 5 })
+  expect drive_summary([wide], west(14)) == "60.00 tracking pinned"
+  expect drive_summary([flat, falling, wide], west(14)) == "14.93 backtracking free"
+  expect drive_summary([wide, falling, flat], west(14)) == "14.93 backtracking free"
+  expect drive_summary([flat, falling], east(15)) == summary(falling, usual, east(15))
+  expect drive_summary([flat, falling], east(-1)) == "0.00 stowed free"
+}
+
+test "a drive whose sun grazes one gap lies parallel to that one" {
+  gaps = [Layout { ..flat, slope_across: 20 }, Layout { ..flat, slope_across: 7.13, width: 3.999 }]
+  expect drive_summary(gaps + [flat], east(7.13)) == "7.13 backtracking free"
+}
+
+test "with the sun straight along the axles, a drive lies parallel to its leftmost gap" {
+  left = Layout { ..flat, slope_along: -20.0, slope_across: 3, width: 3.999 }
+  right = Layout { ..left, slope_across: -40 }
+  position = sun.Position { azimuth: 180, elevation: 20 }
+  expect drive_summary([left, right], position) == "3.00 tracking free"
+  expect drive_summary([right, left], position) == "-40.00 tracking free"
+}
+
+test "traced rays confirm that a drive suits all its gaps, and no nearer angle does" (seed: Int) {
+  var rng = random.new(seed)
+  for attempt in 0..20 {
+    motor = ray_model.random_drive(edit rng)
+    position = ray_model.random_daytime_sun(edit rng)
+    stride: Hundredths = if attempt == 0 { 0.05 } else { 1 }
+    ray_model.check_drive(motor, position, motor.command(position), stride)
+  }
+}

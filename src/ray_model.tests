@@ -2,7 +2,7 @@
 // follows a ray of light, and it shares no geometry with the program.
 import random { Rng }
 import vectors { Vec3, vec3 }
-import ./drive { Command, Stops }
+import ./drive { Command, Drive, Stops }
 import ./rows { Hundredths, Layout }
 import ./sun
 
@@ -166,6 +166,69 @@ pub fn check_command(
     slack = if may_tie { 0.01 } else { 0.0 }
     if other_turn.abs() < turn.abs() - slack - 1e-9 {
       expect shaded_share(layout, position, other) > -tie
+    }
+  }
+}
+
+// Its stops let it lie parallel to each of its gaps, as a survey's have to.
+pub fn random_drive(edit rng: Rng) -> Drive {
+  first = random_layout(edit rng)
+  var gaps: List<Layout> = [first], stops = random_stops(edit rng)
+  for _ in 0..rng.below(6) {
+    other = random_layout(edit rng)
+    spacing = first.width * other.spacing / other.width
+    gaps.push(Layout { ..first, slope_across: other.slope_across, spacing })
+  }
+
+  for gap in gaps {
+    stops = Stops { low: min(stops.low, gap.slope_across), high: max(stops.high, gap.slope_across) }
+  }
+
+  Drive { name: "A", stops, gaps }
+}
+
+// Returns the share that's in shadow in the worst of these gaps, with all rows at one angle.
+fn worst_share(gaps: [Layout], position: sun.Position, degrees: F64) -> F64 {
+  gaps.map(gap => shaded_share(gap, position, degrees)).max() else panic("a drive has a gap")
+}
+
+// Checks the command of a drive that has several gaps against every rule, as check_command does.
+pub fn check_drive(drive: Drive, position: sun.Position, chosen: Command, stride: Hundredths) {
+  Drive { stops, gaps, .. } = drive
+  if position.elevation < 0 {
+    return check_command(gaps[0], stops, position, chosen, stride)
+  }
+
+  is_on_stop = chosen.angle == stops.low or chosen.angle == stops.high
+  expect stops.low <= chosen.angle <= stops.high and chosen.mark != :stowed
+  expect chosen.state.name == if is_on_stop { "pinned" } else { "free" }
+  expect worst_share(gaps, position, F64(chosen.angle)) < tie
+
+  best = best_angle(gaps[0], position)
+  tracking_share = worst_share(gaps, position, best)
+  if tracking_share.abs() > tie {
+    expect (chosen.mark == :backtracking) == (tracking_share > 0.0)
+  }
+
+  // It has backed away toward the ground of a gap that true tracking would shade.
+  turn = turn_from(best, F64(chosen.angle))
+  if turn.abs() > 0.01 and not is_on_stop {
+    expect gaps.any(gap => {
+      shaded_share(gap, position, best) > -tie and turn * (F64(gap.slope_across) - best) > 0.0
+    })
+  }
+
+  var others: List<Int> = [chosen.angle.units - 1, chosen.angle.units + 1, stops.high.units]
+  for units in stops.low.units..stops.high.units by stride.units { others.push(units) }
+  for units in others {
+    if not (stops.low.units <= units <= stops.high.units) { continue }
+
+    other = F64(units) / 100.0
+    other_turn = turn_from(best, other)
+    may_tie = other_turn * turn < 0.0 and (chosen.mark == :backtracking or turn.abs() > 90.0)
+    slack = if may_tie { 0.01 } else { 0.0 }
+    if other_turn.abs() < turn.abs() - slack - 1e-9 {
+      expect worst_share(gaps, position, other) > -tie
     }
   }
 }

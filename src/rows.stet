@@ -38,23 +38,33 @@ pub fn Layout.cross_section(self, position: sun.Position) -> CrossSection {
   claim result.ground == @slope_across
   claim identical(result.coverage, optics.panel_width(self))
 
+  @cross_section_at(@sun_angle(position))
+}
+
+// Returns the rotation that faces the sun, which is the same for all rows that are parallel.
+// Returns none if the sun is straight along the axle.
+pub fn Layout.sun_angle(self, position: sun.Position) -> F64? {
   // In the tracker's frame, y runs along the axle, x is to its right and z is a level panel's
   // normal. It's reached from east, north and up by turning clockwise, and then dipping the axle.
   tracker = space.Quat.from_euler(:zxy, -@azimuth.to_radians(), -@slope_along.to_radians(), 0.0)
   toward_sun = tracker.inverse().rotate(position.direction())
 
-  // A sun that's straight along the axle sees every panel edge on, and only rounding errors are
-  // left to give it an angle. Taking the ground's means that nothing shades.
-  is_along_axle = toward_sun.x.abs() + toward_sun.z.abs() < 1e-12
+  // Such a sun sees every panel edge on, and only rounding errors are left to give it an angle.
+  if toward_sun.x.abs() + toward_sun.z.abs() < 1e-12 { return none }
+  space.angle_of(vec2(toward_sun.z, toward_sun.x)).to_degrees()
+}
+
+// A sun that has no angle is given the ground's, which means that nothing shades.
+pub fn Layout.cross_section_at(self, sun_angle: F64?) -> CrossSection {
   CrossSection {
-    sun_angle: if is_along_axle {
-      F64(@slope_across)
-    } else {
-      space.angle_of(vec2(toward_sun.z, toward_sun.x)).to_degrees()
-    },
+    sun_angle: sun_angle else F64(@slope_across),
     ground: @slope_across,
     coverage: @width / @spacing * foreshortening(F64(@slope_across)),
   }
+}
+
+pub fn Layout.is_parallel_to(self, other: Layout) -> Bool {
+  @azimuth.bits() == other.azimuth.bits() and @slope_along.bits() == other.slope_along.bits()
 }
 
 // Returns true if a panel at this angle casts its shadow on the next row. That's when the band of
