@@ -7,25 +7,32 @@ import ./report
 import ./rows
 import ./schedule
 import ./sun
+import ./survey
+import ./survey_file
 
 // Prints a single-axis tracker's angles, backtracking so that no row shades the next.
 // Angles and slopes are in degrees. Right and left are as you look toward --azimuth.
 data Options {
-  latitude: sun.Latitude,          // north is positive
-  longitude: sun.Longitude,        // east is positive
-  zone: Text,                      // a name like America/Denver, or an offset like -07:00
-  azimuth: rows.Azimuth,           // where the rows point, clockwise from north
-  slope_along: rows.SlopeAlong,    // positive if the rows fall toward --azimuth
-  slope_across: rows.SlopeAcross,  // positive if the ground falls to the right
-  spacing: rows.Length,            // from axle to axle, measured level
-  width: rows.Length,              // of a panel, across the row, in the unit of --spacing
-  min_angle: rows.Angle,           // the drive's lower stop. Negative faces left
-  max_angle: rows.Angle,           // the drive's upper stop. Positive faces right
-  from: schedule.Day,              // the first day, as YYYY-MM-DD
-  to: schedule.Day,                // the last day, which is included
-  step: schedule.Step,             // the time between lines, such as 30s, 5m or 1h
+  latitude: sun.Latitude,           // north is positive
+  longitude: sun.Longitude,         // east is positive
+  zone: Text,                       // a name like America/Denver, or an offset like -07:00
+  azimuth: rows.Azimuth,            // where the rows point, clockwise from north
+  slope_along: rows.SlopeAlong,     // positive if the rows fall toward --azimuth
+  slope_across: rows.SlopeAcross?,  // positive if the ground falls to the right
+  spacing: rows.Length?,            // from axle to axle, measured level
+  survey: cli.File?,                // a drive,position,height file that replaces the two above
+  width: rows.Length,               // of a panel, across the row, in the spacing's unit
+  min_angle: rows.Angle,            // the drive's lower stop. Negative faces left
+  max_angle: rows.Angle,            // the drive's upper stop. Positive faces right
+  from: schedule.Day,               // the first day, as YYYY-MM-DD
+  to: schedule.Day,                 // the last day, which is included
+  step: schedule.Step,              // the time between lines, such as 30s, 5m or 1h
 }
-  where width < spacing, "--width has to be less than --spacing",
+  where survey is not none or slope_across is not none, "--slope-across is needed",
+    survey is not none or spacing is not none, "--spacing is needed",
+    survey is none or spacing is none, "--spacing can't be used with --survey",
+    survey is none or slope_across is none, "--slope-across can't be used with --survey",
+    spacing is not some(length) or width < length, "--width has to be less than --spacing",
     min_angle <= max_angle, "--min-angle is above --max-angle",
     from <= to, "--from is after --to"
 
@@ -37,6 +44,7 @@ Options is cli.Cli {
   slope_along as "--slope-along DEGREES",
   slope_across as "--slope-across DEGREES",
   spacing as "--spacing LENGTH",
+  survey as "--survey FILE",
   width as "--width LENGTH",
   min_angle as "--min-angle DEGREES",
   max_angle as "--max-angle DEGREES",
@@ -58,9 +66,11 @@ fn main() -> u8 {
     }
   }
 
-  // Unless an option or the zone is refused, it prints the table once, and nothing else. It exits
-  // with 0 only if none of that was lost.
-  claim if cli.read<Options> failed _ or local_time.parse_zone returned none {
+  // Unless an option, the zone or the survey is refused, it prints the table once, and nothing
+  // else. It exits with 0 only if none of that was lost.
+  claim if cli.read<Options> failed _
+      or local_time.parse_zone returned none
+      or Options.subject failed _ {
     report.print never called
   } else {
     report.print.calls.size == 1 and result == if report.print failed _ { 101 } else { 0 }
@@ -74,34 +84,42 @@ fn main() -> u8 {
     return cli.report(cli.invalid("backtrack", message))
   }
 
+  subject = options.subject() catch e { return io.report(2, "backtrack: {e}") }
   steps = schedule.of_days(clocks, options.from, options.to, options.step)
-  tracker = report.Tracker {
-    site: sun.Site { latitude: options.latitude, longitude: options.longitude },
-    clocks,
-    layout: rows.Layout {
-      azimuth: options.azimuth,
-      slope_along: options.slope_along,
-      slope_across: options.slope_across,
-      spacing: options.spacing,
-      width: options.width,
-    },
-    stops: drive.Stops { low: options.min_angle, high: options.max_angle },
-  }
-
+  site = sun.Site { latitude: options.latitude, longitude: options.longitude }
+  tracker = report.Tracker { site, clocks, subject }
   report.print(tracker, steps) catch e { return io.report(101, "backtrack: {e}") }
   0
+}
+
+// Fails if the survey can't be read, or is refused.
+fn Options.subject(self) -> report.Subject {
+  Options { azimuth, slope_along, width, .. } = self
+  stops = drive.Stops { low: @min_angle, high: @max_angle }
+  file = @survey else {
+    (some(slope_across), some(spacing)) = (@slope_across, @spacing) else panic("both are needed")
+    return :even_ground(rows.Layout { azimuth, slope_along, slope_across, spacing, width }, stops)
+  }
+
+  surveyed = survey_file.parse(io.read(file.path()))
+  :every_drive(survey.drives(surveyed, survey.Common { azimuth, slope_along, width, stops }))
 }
 
 spec fn Options.ask_for(self, tracker: report.Tracker, steps: schedule.Schedule) -> Bool {
   tracker.site.latitude == @latitude
     and tracker.site.longitude == @longitude
-    and tracker.layout.azimuth == @azimuth
-    and tracker.layout.slope_along == @slope_along
-    and tracker.layout.slope_across == @slope_across
-    and tracker.layout.spacing == @spacing
-    and tracker.layout.width == @width
-    and tracker.stops.low == @min_angle
-    and tracker.stops.high == @max_angle
+    and (@survey is not none or @ask_for_even_ground(tracker.subject))
     and steps.spans(tracker.clocks, @from, @to)
     and steps.step == @step
+}
+
+spec fn Options.ask_for_even_ground(self, subject: report.Subject) -> Bool {
+  subject is :even_ground(layout, stops)
+    and layout.azimuth == @azimuth
+    and layout.slope_along == @slope_along
+    and layout.slope_across == @slope_across
+    and layout.spacing == @spacing
+    and layout.width == @width
+    and stops.low == @min_angle
+    and stops.high == @max_angle
 }

@@ -3,7 +3,7 @@ import random { Rng }
 import time
 import tzdata
 import zone { Zone }
-import server/scenarios { CommandResult, run_command, start_command }
+import server/scenarios { CommandResult, run_command, start_command, write_file }
 import ./clock_model { first_moment_of, moment_named, on_the_clock }
 import ./ray_model { Farm }
 
@@ -224,5 +224,111 @@ test "a reader that goes away ends the tool with 141" with scenarios {
     process = start_command(golden)
     process.close_output()
     expect process.wait_for_exit(1m) == 141
+  })
+}
+
+const surveyed = "--latitude 39.74 --longitude -105.18 --zone America/Denver --azimuth 180 "
+  + "--slope-along 2 --width 2.2 --min-angle -60 --max-angle 60 "
+  + "--from 2027-03-20 --to 2027-03-20 --step 90m --survey rows.csv"
+
+const survey_heading = "drive,position,height\n"
+
+const rolling =
+  survey_heading + "A1,0,101.2\nA2,5.5,101.05\nA3,11,100.6\nA4,16.8,100.55\nA5,22,100.9\n"
+
+fn run_survey(contents: Str, changes: Str = "") -> CommandResult {
+  write_file("rows.csv", contents)
+  run_command("{surveyed} {changes}")
+}
+
+fn refused(message: Str) -> CommandResult {
+  CommandResult { exit_code: 2, stderr: "backtrack: {message}\n" }
+}
+
+test "each drive on rolling ground gets its own angle" with scenarios {
+  expected = """
+    time                       sun_azimuth  sun_elevation  mark              A1      A2      A3      A4      A5
+    2027-03-20T00:00:00-06:00      334.213        -47.536  stowed          0.00    0.00    0.00    0.00    0.00
+    2027-03-20T01:30:00-06:00        8.486        -50.165  stowed          0.00    0.00    0.00    0.00    0.00
+    2027-03-20T03:00:00-06:00       39.792        -42.962  stowed          0.00    0.00    0.00    0.00    0.00
+    2027-03-20T04:30:00-06:00       62.282        -29.449  stowed          0.00    0.00    0.00    0.00    0.00
+    2027-03-20T06:00:00-06:00       79.006        -13.132  stowed          0.00    0.00    0.00    0.00    0.00
+    2027-03-20T07:30:00-06:00       93.573          4.293  backtracking   -2.75    3.81    3.81   -5.99  -15.50
+    2027-03-20T09:00:00-06:00      108.805         21.103  backtracking  -41.93  -28.36  -28.36  -60.00  -60.00
+    2027-03-20T10:30:00-06:00      127.796         36.335  tracking      -46.25  -46.25  -46.25  -46.25  -46.25
+    2027-03-20T12:00:00-06:00      154.401         47.299  tracking      -21.19  -21.19  -21.19  -21.19  -21.19
+    2027-03-20T13:30:00-06:00      188.502         49.946  tracking        6.89    6.89    6.89    6.89    6.89
+    2027-03-20T15:00:00-06:00      219.716         42.803  tracking       33.86   33.86   33.86   33.86   33.86
+    2027-03-20T16:30:00-06:00      242.213         29.356  tracking       56.82   56.82   56.82   56.82   56.82
+    2027-03-20T18:00:00-06:00      258.970         13.118  backtracking   27.50   27.50   26.60   10.23   10.23
+    2027-03-20T19:30:00-06:00      273.574         -4.160  stowed          0.00    0.00    0.00    0.00    0.00
+    2027-03-20T21:00:00-06:00      288.847        -21.078  stowed          0.00    0.00    0.00    0.00    0.00
+    2027-03-20T22:30:00-06:00      307.884        -36.284  stowed          0.00    0.00    0.00    0.00    0.00
+    """
+  with_tool(() => {
+    expect run_survey(rolling) == CommandResult { stdout: "{expected}\n" }
+  })
+}
+
+test "a spreadsheet's survey, with linked rows and a long name, in Chile" with scenarios {
+  contents = "\u{feff}drive, position, height\r\nwest-block.2,11,-0.4\r\n E_1 , -5.5 , 0.35\r\n\r\n"
+    + "west-block.2,5.5,-0.1\r\ne_1,-11.2,0.2\r\nE_1,0,0\r\nwest-block.2,16.5,-1.1"
+  changes = "--latitude -23.65 --longitude -70.4 --zone -04:00 --azimuth 0 --slope-along -3 "
+    + "--min-angle -45 --max-angle 55 --from 2027-06-21 --to 2027-06-21 --step 110m"
+  expected = """
+    time                       sun_azimuth  sun_elevation  mark          west-block.2     E_1     e_1
+    2027-06-21T00:00:00-04:00      270.941        -80.075  stowed                0.00    0.00    0.00
+    2027-06-21T01:50:00-04:00       87.444        -74.726  stowed                0.00    0.00    0.00
+    2027-06-21T03:40:00-04:00       81.081        -49.680  stowed                0.00    0.00    0.00
+    2027-06-21T05:30:00-04:00       74.072        -25.089  stowed                0.00    0.00    0.00
+    2027-06-21T07:20:00-04:00       64.972         -1.481  stowed                0.00    0.00    0.00
+    2027-06-21T09:10:00-04:00       51.569         20.051  backtracking         55.00   48.47   48.47
+    2027-06-21T11:00:00-04:00       29.906         36.660  tracking             35.54   35.54   35.54
+    2027-06-21T12:50:00-04:00      357.941         42.902  tracking             -2.35   -2.35   -2.35
+    2027-06-21T14:40:00-04:00      326.918         35.087  tracking            -39.69  -39.69  -39.69
+    2027-06-21T16:30:00-04:00      306.487         17.667  backtracking        -13.12  -24.03  -45.00
+    2027-06-21T18:20:00-04:00      293.770         -4.225  stowed                0.00    0.00    0.00
+    2027-06-21T20:10:00-04:00      285.009        -27.992  stowed                0.00    0.00    0.00
+    2027-06-21T22:00:00-04:00      278.154        -52.659  stowed                0.00    0.00    0.00
+    2027-06-21T23:50:00-04:00      271.689        -77.736  stowed                0.00    0.00    0.00
+    """
+  with_tool(() => {
+    expect run_survey(contents, changes) == CommandResult { stdout: "{expected}\n" }
+  })
+}
+
+test "a wrong survey is explained, and no table is printed" with scenarios {
+  with_tool(() => {
+    expect run_command(surveyed) == refused("\"rows.csv\": no such file or folder")
+    expect run_survey("") == refused("the survey has to have at least two rows")
+    expect run_survey("{survey_heading}A,0,0")
+      == refused("the survey has to have at least two rows")
+    expect run_survey("A,0,0\nB,5.5,0")
+      == refused("line 1 of the survey: the heading has to be drive,position,height")
+    expect run_survey("{survey_heading}A,0,100\n\nB,5.5,100\n\n\nC,11,nan\n")
+      == refused("line 7 of the survey: the height has to be a finite number")
+    expect run_survey("{survey_heading}A1,0,100\nB7,8,100.1\nA2,5.5,100.2\n", "--width 2.5")
+      == refused("the gap between A2 at 5.5 and B7 at 8: its spacing has to be more than --width")
+    expect run_survey("{survey_heading}A1,0,100\nA2,5.5,100.2\nC9,11,100.8\n", "--min-angle -5")
+      == refused(
+        "the gap between A2 at 5.5 and C9 at 11: "
+          + "its slope of -6.22 has to be from --min-angle to --max-angle"
+      )
+  })
+}
+
+test "a refused gap's drives are named in full, however long" with scenarios {
+  (left, right) = ("L".repeat(3000), "R".repeat(3000))
+  with_tool(() => {
+    message = run_survey("{survey_heading}{left},0,0\n{right},1,0").stderr
+    expect message.contains(left) and message.contains(right)
+  })
+}
+
+test "a survey can't be given with an option that it replaces" with scenarios {
+  option = each("--spacing", "--slope-across")
+  with_tool(() => {
+    expect run_survey(rolling, "{option} 5.5")
+      == refused("{option} can't be used with --survey (see --help)")
   })
 }

@@ -3,13 +3,16 @@ part proofs/words
 
 import io
 import zone { Zone }
-import ./drive { Stops }
+import ./drive { Command, Drive, Mark, Stops }
 import ./local_time
 import ./rows { Layout }
 import ./schedule { Schedule }
 import ./sun { Site }
 
-pub data Tracker { site: Site, clocks: Zone, layout: Layout, stops: Stops }
+// Whose angles the table has.
+pub type Subject = even_ground(layout: Layout, stops: Stops) | every_drive(List<Drive>)
+
+pub data Tracker { site: Site, clocks: Zone, subject: Subject }
 
 // Fails, without working out the rest of the table, once standard output can't be written.
 pub fn print(tracker: Tracker, steps: Schedule) fails io.Error {
@@ -17,7 +20,7 @@ pub fn print(tracker: Tracker, steps: Schedule) fails io.Error {
   claim before Stdout.write(text) {
     spec done = Stdout.write.calls.size
     if done == 0 {
-      text == heading().bytes + "\n"
+      text == heading(tracker.subject).bytes + "\n"
     } else {
       done <= steps.count() and text == line(tracker, steps.at(done - 1)).bytes + "\n"
     }
@@ -30,35 +33,56 @@ pub fn print(tracker: Tracker, steps: Schedule) fails io.Error {
   claim fails == (Stdout.flush returned :failed(_))
 
   io.with_stdout(add => {
-    add("{heading()}\n")
+    add("{heading(tracker.subject)}\n")
     for index in 0..steps.count() { add("{line(tracker, steps.at(index))}\n") }
   })
 }
 
-fn heading() -> Text {
+fn heading(subject: Subject) -> Text {
+  if subject is :every_drive(drives) {
+    names = drives.map(motor => motor.name)
+    return survey_columns("time", "sun_azimuth", "sun_elevation", "mark", drives, names)
+  }
+
   columns("time", "sun_azimuth", "sun_elevation", "angle", "mark", "drive")
 }
 
 fn line(tracker: Tracker, at: Moment) -> Text {
   spec seen = sun.position(tracker.site, at)
-  spec chosen = drive.command(tracker.layout, tracker.stops, seen)
+  spec time_text = local_time.format(tracker.clocks, at)
 
   // Split at its spaces, the line has the step's time, the sun at that time, and the command for
   // that sun, in the heading's order.
-  claim result.bytes.word_list()
-    == local_time.format(tracker.clocks, at).bytes.word_list() + [
-      fixed_point_text(seen.azimuth.units, 3),
-      fixed_point_text(seen.elevation.units, 3),
-      fixed_point_text(chosen.angle.units, 2),
-      chosen.mark.name.bytes,
-      chosen.state.name.bytes,
-    ]
+  claim if tracker.subject is :even_ground(layout, stops) {
+    result.bytes.word_list()
+      == sun_words(time_text, seen) + command_words(drive.command(layout, stops, seen))
+  }
 
   // It's one line, so long as the time's text is.
-  claim if is_one_line(local_time.format(tracker.clocks, at)) { is_one_line(result) }
+  claim if is_one_line(time_text) { is_one_line(result) }
 
+  time = local_time.format(tracker.clocks, at)
   position = sun.position(tracker.site, at)
-  command = drive.command(tracker.layout, tracker.stops, position)
+  match tracker.subject {
+    :even_ground(layout, stops) =>
+      command_line(time, position, drive.command(layout, stops, position))
+    :every_drive(drives) => survey_line(time, position, drives)
+  }
+}
+
+spec fn sun_words(time: [u8], position: sun.Position) -> [[u8]] {
+  time.word_list()
+    + [fixed_point_text(position.azimuth.units, 3), fixed_point_text(position.elevation.units, 3)]
+}
+
+spec fn command_words(command: Command) -> [[u8]] {
+  [fixed_point_text(command.angle.units, 2), command.mark.name.bytes, command.state.name.bytes]
+}
+
+fn command_line(time: Str, position: sun.Position, command: Command) -> Text {
+  claim result.bytes.word_list() == sun_words(time, position) + command_words(command)
+  claim if is_one_line(time) { is_one_line(result) }
+
   proof {
     a_number_is_a_word(position.azimuth.units, 3)
     a_number_is_a_word(position.elevation.units, 3)
@@ -68,7 +92,7 @@ fn line(tracker: Tracker, at: Moment) -> Text {
   }
 
   columns(
-    local_time.format(tracker.clocks, at),
+    time,
     position.azimuth.text(),
     position.elevation.text(),
     command.angle.text(),
@@ -98,4 +122,40 @@ fn columns(time: Str, azimuth: Str, elevation: Str, angle: Str, mark: Str, state
   proof columns_stay_apart(time, azimuth, elevation, angle, mark, state)
   numbers = "{azimuth.pad_start(11)}  {elevation.pad_start(13)}  {angle.pad_start(6)}"
   "{time.pad_end(25)}  {numbers}  {mark.pad_end(12)}  {state}"
+}
+
+fn survey_line(time: Str, position: sun.Position, drives: [Drive]) -> Text {
+  commands = drives.map(motor => motor.command(position))
+  survey_columns(
+    time,
+    position.azimuth.text(),
+    position.elevation.text(),
+    overall_mark(position, commands).name,
+    drives,
+    commands.map(command => command.angle.text()),
+  )
+}
+
+fn overall_mark(position: sun.Position, commands: [Command]) -> Mark {
+  if position.elevation < 0 { return :stowed }
+  if commands.any(command => command.mark == :backtracking) { :backtracking } else { :tracking }
+}
+
+fn survey_columns(
+  time: Str,
+  azimuth: Str,
+  elevation: Str,
+  mark: Str,
+  drives: [Drive],
+  cells: [Text],
+) -> Text {
+  require cells.size == drives.size
+
+  numbers = "{azimuth.pad_start(11)}  {elevation.pad_start(13)}"
+  var text = "{time.pad_end(25)}  {numbers}  {mark.pad_end(12)}"
+  for index, cell in cells {
+    text.add("  {cell.pad_start(max(6, drives[index].name.size))}")
+  }
+
+  text
 }

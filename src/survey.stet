@@ -1,5 +1,6 @@
 // Works out the gaps between a survey's rows, and which of them each drive has to suit.
 import big { Integer }
+import system
 import ./drive { Drive, Stops }
 import ./rows { Azimuth, Hundredths, Layout, Length, SlopeAcross, SlopeAlong }
 import ./survey_file { Finite, Row }
@@ -20,9 +21,12 @@ Refusal is Shown {
       :past_a_stop(slope) => "its slope of {slope} has to be from --min-angle to --max-angle"
     }
 
-    "the gap between {left.drive} at {left.position} and {right.drive} at {right.position}: {reason}"
+    "the gap between {named(left)} and {named(right)}: {reason}"
   }
 }
+
+// A drive may have many rows, so this gives the position too. Quoting would cut a long name short.
+fn named(row: Row) -> LogLine { "{system.unquoted_line(row.drive)} at {row.position}" }
 
 // Returns the drives in the order that the rows first name them.
 pub fn drives(surveyed: [Row], common: Common) -> List<Drive> fails Refusal {
