@@ -21,6 +21,7 @@ data Options {
   slope_across: rows.SlopeAcross?,  // positive if the ground falls to the right
   spacing: rows.Length?,            // from axle to axle, measured level
   survey: cli.File?,                // a drive,position,height file that replaces the two above
+  drive: cli.AnyText?,              // print the table for just this one of the survey's drives
   width: rows.Length,               // of a panel, across the row, in the spacing's unit
   min_angle: rows.Angle,            // the drive's lower stop. Negative faces left
   max_angle: rows.Angle,            // the drive's upper stop. Positive faces right
@@ -28,7 +29,8 @@ data Options {
   to: schedule.Day,                 // the last day, which is included
   step: schedule.Step,              // the time between lines, such as 30s, 5m or 1h
 }
-  where survey is not none or slope_across is not none, "--slope-across is needed",
+  where survey is not none or drive is none, "--drive needs --survey",
+    survey is not none or slope_across is not none, "--slope-across is needed",
     survey is not none or spacing is not none, "--spacing is needed",
     survey is none or spacing is none, "--spacing can't be used with --survey",
     survey is none or slope_across is none, "--slope-across can't be used with --survey",
@@ -45,6 +47,7 @@ Options is cli.Cli {
   slope_across as "--slope-across DEGREES",
   spacing as "--spacing LENGTH",
   survey as "--survey FILE",
+  drive as "--drive NAME",
   width as "--width LENGTH",
   min_angle as "--min-angle DEGREES",
   max_angle as "--max-angle DEGREES",
@@ -92,7 +95,7 @@ fn main() -> u8 {
   0
 }
 
-// Fails if the survey can't be read, or is refused.
+// Fails if the survey can't be read, is refused, or doesn't have the drive.
 fn Options.subject(self) -> report.Subject {
   Options { azimuth, slope_along, width, .. } = self
   stops = drive.Stops { low: @min_angle, high: @max_angle }
@@ -102,7 +105,11 @@ fn Options.subject(self) -> report.Subject {
   }
 
   surveyed = survey_file.parse(io.read(file.path()))
-  :every_drive(survey.drives(surveyed, survey.Common { azimuth, slope_along, width, stops }))
+  drives = survey.drives(surveyed, survey.Common { azimuth, slope_along, width, stops })
+  name = @drive?.text() else return :every_drive(drives)
+  :one_drive(
+    drives.first_where(motor => motor.name == name) else fail survey.Refusal.unknown_drive(name)
+  )
 }
 
 spec fn Options.ask_for(self, tracker: report.Tracker, steps: schedule.Schedule) -> Bool {

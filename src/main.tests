@@ -332,3 +332,71 @@ test "a survey can't be given with an option that it replaces" with scenarios {
       == refused("{option} can't be used with --survey (see --help)")
   })
 }
+
+test "one drive's table has the usual six columns" with scenarios {
+  expected = """
+    time                       sun_azimuth  sun_elevation   angle  mark          drive
+    2027-12-21T00:00:00-07:00        1.175        -73.692    0.00  stowed        free
+    2027-12-21T01:35:00-07:00       58.498        -63.933    0.00  stowed        free
+    2027-12-21T03:10:00-07:00       82.640        -46.702    0.00  stowed        free
+    2027-12-21T04:45:00-07:00       97.883        -28.500    0.00  stowed        free
+    2027-12-21T06:20:00-07:00      111.523        -10.883    0.00  stowed        free
+    2027-12-21T07:55:00-07:00      126.381          5.235  -12.04  backtracking  free
+    2027-12-21T09:30:00-07:00      144.347         17.974  -58.83  tracking      free
+    2027-12-21T11:05:00-07:00      166.316         25.621  -24.75  tracking      free
+    2027-12-21T12:40:00-07:00      190.520         26.128   19.19  tracking      free
+    2027-12-21T14:15:00-07:00      212.962         19.337   55.07  tracking      free
+    2027-12-21T15:50:00-07:00      231.446          7.123    5.59  backtracking  free
+    2027-12-21T17:25:00-07:00      246.619         -8.643    0.00  stowed        free
+    2027-12-21T19:00:00-07:00      260.291        -26.105    0.00  stowed        free
+    2027-12-21T20:35:00-07:00      275.075        -44.293    0.00  stowed        free
+    2027-12-21T22:10:00-07:00      297.163        -61.820    0.00  stowed        free
+    2027-12-21T23:45:00-07:00      348.631        -73.429    0.00  stowed        free
+    """
+  with_tool(() => {
+    expect run_survey(rolling, "--from 2027-12-21 --to 2027-12-21 --step 95m --drive A4")
+      == CommandResult { stdout: "{expected}\n" }
+  })
+}
+
+test "an even survey of rows that slope too gives the table for its slope across" with scenarios {
+  expected = """
+    time                       sun_azimuth  sun_elevation   angle  mark          drive
+    2027-03-20T00:00:00-06:00      334.213        -47.536    0.00  stowed        free
+    2027-03-20T02:00:00-06:00       19.828        -48.743    0.00  stowed        free
+    2027-03-20T04:00:00-06:00       55.635        -34.398    0.00  stowed        free
+    2027-03-20T06:00:00-06:00       79.006        -13.132    0.00  stowed        free
+    2027-03-20T08:00:00-06:00       98.441          9.939   -2.70  backtracking  free
+    2027-03-20T10:00:00-06:00      120.814         31.567  -49.79  tracking      free
+    2027-03-20T12:00:00-06:00      154.401         47.299  -18.65  tracking      free
+    2027-03-20T14:00:00-06:00      199.799         48.542   14.22  tracking      free
+    2027-03-20T16:00:00-06:00      235.557         34.283   45.70  tracking      free
+    2027-03-20T18:00:00-06:00      258.970         13.118   39.84  backtracking  free
+    2027-03-20T20:00:00-06:00      278.455         -9.889    0.00  stowed        free
+    2027-03-20T22:00:00-06:00      300.887        -31.529    0.00  stowed        free
+    """
+  contents = "{survey_heading}P,0,12\nQ,5,11.5\nR,10,11\n"
+  even = "{golden} --spacing 5 --slope-across 5.52 --from 2027-03-20 --to 2027-03-20"
+  with_tool(() => {
+    expect run_survey(contents, "--slope-along 15 --step 2h --drive Q")
+      == CommandResult { stdout: "{expected}\n" }
+    expect run_command("{even} --slope-along 15 --step 2h").stdout == "{expected}\n"
+  })
+}
+
+test "a drive's name may look like an option" with scenarios {
+  name = each("-x", "-", "--", "--help")
+  with_tool(() => {
+    expected = run_survey(rolling, "--drive A4")
+    expect run_survey(rolling.replace("A4", name), "--drive {name}") == expected
+  })
+}
+
+test "--drive has to name one of a sound survey's drives" with scenarios {
+  with_tool(() => {
+    expect run_survey(rolling, "--drive a4") == refused("the survey has no drive named a4")
+    expect run_command("{golden} --drive A4") == refused("--drive needs --survey (see --help)")
+    expect run_survey("{rolling}A6,23,100.9", "--drive A1")
+      == refused("the gap between A5 at 22 and A6 at 23: its spacing has to be more than --width")
+  })
+}

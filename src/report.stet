@@ -10,7 +10,10 @@ import ./schedule { Schedule }
 import ./sun { Site }
 
 // Whose angles the table has.
-pub type Subject = even_ground(layout: Layout, stops: Stops) | every_drive(List<Drive>)
+pub type Subject =
+  | even_ground(layout: Layout, stops: Stops)
+  | one_drive(Drive)
+  | every_drive(List<Drive>)
 
 pub data Tracker { site: Site, clocks: Zone, subject: Subject }
 
@@ -66,6 +69,7 @@ fn line(tracker: Tracker, at: Moment) -> Text {
   match tracker.subject {
     :even_ground(layout, stops) =>
       command_line(time, position, drive.command(layout, stops, position))
+    :one_drive(motor) => command_line(time, position, motor.command(position))
     :every_drive(drives) => survey_line(time, position, drives)
   }
 }

@@ -9,19 +9,29 @@ import ./survey_file { Finite, Row }
 pub data Common { azimuth: Azimuth, slope_along: SlopeAlong, width: Length, stops: Stops }
 
 pub type Fault = too_narrow | too_wide | too_steep | past_a_stop(SlopeAcross)
-pub type Refusal = too_few_rows | wrong_gap(left: Row, right: Row, fault: Fault)
+
+pub type Refusal =
+  | too_few_rows
+  | wrong_gap(left: Row, right: Row, fault: Fault)
+  | unknown_drive(Text)
 
 Refusal is Shown {
   fn text(self) -> LogLine {
-    :wrong_gap(left, right, fault) = self else return "the survey has to have at least two rows"
-    reason: LogLine = match fault {
-      :too_narrow => "its spacing has to be more than --width"
-      :too_wide => "its spacing has to be a finite number"
-      :too_steep => "its slope has to be above -90 and below 90"
-      :past_a_stop(slope) => "its slope of {slope} has to be from --min-angle to --max-angle"
+    match self {
+      :too_few_rows => "the survey has to have at least two rows"
+      :wrong_gap(left, right, fault) =>
+        "the gap between {named(left)} and {named(right)}: {fault.reason()}"
+      :unknown_drive(name) => "the survey has no drive named {name}"
     }
+  }
+}
 
-    "the gap between {named(left)} and {named(right)}: {reason}"
+fn Fault.reason(self) -> LogLine {
+  match self {
+    :too_narrow => "its spacing has to be more than --width"
+    :too_wide => "its spacing has to be a finite number"
+    :too_steep => "its slope has to be above -90 and below 90"
+    :past_a_stop(slope) => "its slope of {slope} has to be from --min-angle to --max-angle"
   }
 }
 
