@@ -69,6 +69,14 @@ fn Request.arguments(self) -> Text {
   ].join(" ")
 }
 
+fn read_command(angle: Str, mark: Str, state: Str) -> drive.Command {
+  drive.Command {
+    angle: rows.Hundredths.read(angle) else panic("that's an angle"),
+    mark: drive.Mark.from_name(mark) else panic("that's a mark"),
+    state: drive.State.from_name(state) else panic("that's a state"),
+  }
+}
+
 // Runs the tool, reads its table back, and checks every line against the clock and ray models.
 fn check_table(request: Request) {
   run = run_command(request.arguments())
@@ -87,12 +95,7 @@ fn check_table(request: Request) {
     position = sun.position(request.site, moment)
     expect azimuth == position.azimuth.text() and elevation == position.elevation.text()
 
-    printed = drive.Command {
-      angle: rows.Hundredths.read(angle) else panic("that's an angle"),
-      mark: drive.Mark.from_name(mark) else panic("that's a mark"),
-      state: drive.State.from_name(state) else panic("that's a state"),
-    }
-
+    printed = read_command(angle, mark, state)
     ray_model.check_command(request.layout, request.stops, position, printed, stride: 2)
   }
 }
@@ -398,5 +401,130 @@ test "--drive has to name one of a sound survey's drives" with scenarios {
     expect run_command("{golden} --drive A4") == refused("--drive needs --survey (see --help)")
     expect run_survey("{rolling}A6,23,100.9", "--drive A1")
       == refused("the gap between A5 at 22 and A6 at 23: its spacing has to be more than --width")
+  })
+}
+
+// A row of a generated survey, in whole centimetres.
+data Axle { drive: Text, position: Int, height: Int }
+
+fn metres(centimetres: Int) -> Text { rows.Hundredths.units(centimetres).text() }
+
+fn survey_text(axles: [Axle]) -> Text {
+  lines = axles.map(axle => "{axle.drive},{metres(axle.position)},{metres(axle.height)}\n")
+  survey_heading + lines.join("")
+}
+
+// Returns rows from left to right, with a zero that may be as far off as a map grid's.
+fn random_axles(edit rng: Rng, is_even: Bool) -> List<Axle> {
+  var position = rng.between(-1000, 1000) * rng.between(0, 500_001)
+  var height = rng.between(-900, 90_000)
+  var axles = List<Axle>(), spacing = 0, fall = 0
+  for index in 0..rng.between(2, 8) {
+    if index == 0 or not is_even {
+      (spacing, fall) = (rng.between(221, 700), rng.between(-150, 150))
+    }
+
+    name = rng.choice(["A", "a", "B", "7", "a-long.name"]) else panic("there are names")
+    axles.push(Axle { drive: name, position, height })
+    position += spacing
+    height -= fall
+  }
+
+  axles
+}
+
+// Its rows are 2.2 wide, and its stops let them lie parallel to any gap from random_axles.
+fn random_survey_request(edit rng: Rng) -> Request {
+  day = days_after(time.Date { year: 2027, month: 1, day: 2 }, rng.below(365))
+  request = random_request(edit rng, "UTC", Zone.new_utc(), day)
+  Request {
+    ..request,
+    layout: rows.Layout { ..request.layout, spacing: 5.0, width: 2.2 },
+    stops: drive.Stops { low: min(request.stops.low, -35), high: max(request.stops.high, 35) },
+    days: 1,
+  }
+}
+
+fn Request.survey_arguments(self) -> Text {
+  @arguments()
+    .replace("--spacing {@layout.spacing}", "--survey rows.csv")
+    .replace("--slope-across {@layout.slope_across} ", "")
+}
+
+fn Request.gap(self, left: Axle, right: Axle) -> rows.Layout {
+  level = rows.Layout { ..@layout, spacing: F64(right.position - left.position) / 100.0 }
+  slope = ray_model.ground_angle(level, F64(left.height - right.height) / 100.0)
+  units = (100.0 * slope).round().to_int() else panic("that's a slope")
+  rows.Layout { ..level, slope_across: rows.Hundredths.units(units) }
+}
+
+fn table_cells(arguments: Str) -> List<List<Text>> {
+  run = run_command(arguments)
+  expect run.exit_code == 0 and run.stderr == ""
+  run.stdout.lines().map(line => line.words().map(word => "{word}"))
+}
+
+test "a survey's tables keep the rules, and no row shades the next at their two angles" (seed: Int)
+    with scenarios {
+  var rng = random.new(seed)
+  request = random_survey_request(edit rng)
+  axles = random_axles(edit rng, is_even: false)
+  var shuffled = copy axles
+  rng.shuffle(edit shuffled)
+  names = Set.of(shuffled.map(axle => axle.drive)).keys()
+  gaps = List.filled_by(
+    axles.size - 1,
+    at => (axles[at].drive, axles[at + 1].drive, request.gap(axles[at], axles[at + 1])),
+  )
+
+  with_tool(() => {
+    write_file("rows.csv", survey_text(shuffled))
+    whole = table_cells(request.survey_arguments())
+    singles = names.map(name => table_cells("{request.survey_arguments()} --drive {name}"))
+    expect whole[0][4..] == names
+    expect whole.map(line => line[..3].join(" "))
+      == table_cells(request.arguments()).map(line => line[..3].join(" "))
+    expect singles.all(single => single.size == whole.size)
+
+    for index in 1..whole.size {
+      position = sun.position(request.site, moment_named(whole[index][0]))
+      var angles = Map<Text, F64>(), marks = List<Text>()
+      for column, name in names {
+        line = singles[column][index]
+        expect line[..3] == whole[index][..3] and line[3] == whole[index][4 + column]
+        printed = read_command(line[3], line[4], line[5])
+        own = gaps.filter(((left, right, _)) => left == name or right == name).map(gap => gap.2)
+        ray_model.check_drive(
+          drive.Drive { name, stops: request.stops, gaps: own },
+          position,
+          printed,
+          stride: 5,
+        )
+        angles[name] = F64(printed.angle)
+        marks.push(line[4])
+      }
+
+      expect whole[index][3] == if marks.has("backtracking") { "backtracking" } else { marks[0] }
+      if position.elevation < 0 { continue }
+      for (left, right, gap) in gaps {
+        expect ray_model.overlap(gap, position, angles[left], angles[right]) < ray_model.tie
+      }
+    }
+  })
+}
+
+test "if all the gaps are alike, each drive gets the table for even ground" (seed: Int)
+    with scenarios {
+  var rng = random.new(seed)
+  request = random_survey_request(edit rng)
+  axles = random_axles(edit rng, is_even: true)
+  with_tool(() => {
+    write_file("rows.csv", survey_text(axles.reversed()))
+    expected =
+      run_command(Request { ..request, layout: request.gap(axles[0], axles[1]) }.arguments())
+    expect expected.exit_code == 0
+    for name in Set.of(axles.map(axle => axle.drive)) {
+      expect run_command("{request.survey_arguments()} --drive {name}") == expected
+    }
   })
 }

@@ -232,3 +232,26 @@ pub fn check_drive(drive: Drive, position: sun.Position, chosen: Command, stride
     }
   }
 }
+
+// Returns the angle at which a panel points at the next axle, which is this much lower.
+pub fn ground_angle(layout: Layout, fall: F64) -> F64 {
+  next_axle = right(layout) * layout.spacing - vec3(0.0, 0.0, fall)
+  next_axle.dot(across(layout, 90.0)).atan2(next_axle.dot(across(layout, 0.0))).to_degrees()
+}
+
+// Returns the share of the right row's width that the sun sees in line with the left row, when each
+// has its own angle. It follows the rays through the left panel's edges to the right one's plane.
+pub fn overlap(layout: Layout, position: sun.Position, on_left: F64, on_right: F64) -> F64 {
+  downhill = across(layout, F64(layout.slope_across))
+  next_axle = downhill * (layout.spacing / downhill.dot(right(layout)))
+  facing = normal(layout, on_right)
+  if ray(position).dot(facing).abs() < 1e-7 { return -1.0 }  // Edge on, it has no width.
+
+  [one, other] = [-0.5, 0.5].map(side => {
+    edge = across(layout, on_left) * (side * layout.width) - next_axle
+    hit = edge - ray(position) * (edge.dot(facing) / ray(position).dot(facing))
+    hit.dot(across(layout, on_right)) / layout.width
+  }) else panic("a panel has two edges")
+
+  min(max(one, other), 0.5) - max(min(one, other), -0.5)
+}

@@ -44,3 +44,11 @@ test "agrees with a traced ray about what's shaded" (farm: Farm, angle: Angle) {
     }
   }
 }
+
+test "the model of two angles agrees with the model of one" (farm: Farm, angle: Angle) {
+  for position in daytime_suns() {
+    share = shaded_share(farm.layout(), position, F64(angle))
+    overlap = ray_model.overlap(farm.layout(), position, F64(angle), F64(angle))
+    if share.abs() > tie { expect (overlap > 0.0) == (share > 0.0) }
+  }
+}
