@@ -69,6 +69,11 @@ pub fn command(layout: Layout, stops: Stops, position: sun.Position) -> Command 
     }
   }
 
+  // This lets a surveyed drive's command be compared with this one.
+  claim if is_up {
+    result.angle == best_clear_angle(layout.cross_section(position), stops)
+  }
+
   if position.elevation < 0 { return stowed(stops) }
 
   view = layout.cross_section(position)
@@ -99,21 +104,135 @@ pub data Drive { name: Text, stops: Stops, gaps: List<Layout> }
     }
 
 pub fn Drive.command(self, position: sun.Position) -> Command {
-  if position.elevation < 0 { return stowed(@stops) }
+  spec goal = nearest_to_true_tracking(@gaps[0], @stops, position)
+  spec is_up = position.elevation >= 0
+  spec is_on_stop = result.angle == @stops.low or result.angle == @stops.high
+  spec are_alike = every gap in @gaps { identical(gap, @gaps[0]) }
 
-  leftmost = @gaps[0]
-  sun_angle = leftmost.sun_angle(position)
-  var angle = @stops.nearest(facing_sun(leftmost.cross_section_at(sun_angle))), mark = Mark.tracking
-  for gap in @gaps {
-    section = gap.cross_section_at(sun_angle)
-    if not section.true_tracking_shades() { continue }
-
-    // Backing away for this gap only narrows the shadow, so the earlier gaps stay clear.
-    mark = :backtracking
-    if section.shades(angle) { angle = best_clear_angle(section, @stops) }
+  // The angle is within the stops, and by day it suits every gap.
+  claim @stops.low <= result.angle <= @stops.high
+  claim if is_up {
+    every gap in @gaps { not optics.shades(gap, position, result.angle) }
   }
 
-  Command { angle, mark, state: @stops.state_without_shade(angle) }
+  claim result.state == if is_on_stop { State.pinned } else { State.free }
+
+  claim (result.mark == :stowed) == not is_up
+  claim (result.mark == :backtracking)
+    == (is_up and any gap in @gaps { optics.true_tracking_shades(gap, position) })
+
+  // It faces the sun as nearly as the stops allow, whenever that suits every gap.
+  claim if is_up and every gap in @gaps { not optics.shades(gap, position, goal) } {
+    result.angle == goal
+  }
+
+  // Otherwise it has backed away toward the ground of a gap, which would be shaded if it were a
+  // hundredth of a degree nearer the sun.
+  claim if is_up and result.angle != goal {
+    any gap in @gaps { backs_away_for(gap, position, goal, result.angle) }
+  }
+
+  // It stows as on even ground. If its gaps are all alike, it does everything as it would there.
+  claim if (not is_up or are_alike) and command(@gaps[0], @stops, position) returns on_even_ground {
+    result.angle == on_even_ground.angle
+      and result.mark == on_even_ground.mark
+      and result.state == on_even_ground.state
+  }
+
+  if position.elevation < 0 { return stowed(@stops) }
+
+  sections = rows.cross_sections(@gaps, position)
+  chosen = suit_all(sections, @stops)
+  prove every i in 0..@gaps.size {
+    sections[i].true_tracking_shades() == optics.true_tracking_shades(@gaps[i], position)
+  }
+
+  prove held_within(@stops, facing_sun(sections[0])) == goal
+  prove if are_alike {
+    every section in sections { identical(section, sections[0]) }
+  }
+
+  prove if @gaps[0].cross_section(position) returns first { identical(first, sections[0]) }
+  chosen
+}
+
+// Rows on two drives don't shade each other across their gap, though their angles differ.
+pub proof fn neighbours_stay_clear(left: Drive, right: Drive, gap: Layout, position: sun.Position) {
+  require left.has_gap(gap) and right.has_gap(gap) and position.elevation >= 0
+  claim if left.command(position) returns one and right.command(position) returns other {
+    not optics.shades_at_two_angles(gap, position, one.angle, other.angle)
+  }
+
+  if left.command(position) returns one and right.command(position) returns other {
+    prove not optics.shades(gap, position, one.angle)
+    prove not optics.shades(gap, position, other.angle)
+    optics.clear_angles_can_be_mixed(gap, position, one.angle, other.angle)
+  }
+}
+
+pub spec fn Drive.has_gap(self, gap: Layout) -> Bool {
+  any own in @gaps { identical(own, gap) }
+}
+
+// Returns the command for a sun that's up, from the cross sections of a drive's gaps.
+fn suit_all(sections: [CrossSection], stops: Stops) -> Command {
+  proved require sections.size > 0
+  proved require every section in sections { stops.low <= section.ground <= stops.high }
+  proved require rows.share_the_sun(sections)
+  spec goal = held_within(stops, facing_sun(sections[0]))
+  spec are_alike = every section in sections { identical(section, sections[0]) }
+  claim stops.low <= result.angle <= stops.high
+  claim every i in 0..sections.size { not sections[i].is_shaded(result.angle) }
+  claim result.state == stops.state_without_shade(result.angle)
+  claim result.mark != :stowed
+  claim (result.mark == :backtracking)
+    == any i in 0..sections.size { sections[i].true_tracking_shades() }
+  claim result.angle == goal or any i in 0..sections.size { sections[i].is_shaded(goal) }
+  claim result.angle == goal or any i in 0..sections.size {
+    min(goal, sections[i].ground) <= result.angle <= max(goal, sections[i].ground)
+      and sections[i].is_shaded(toward(goal, result.angle))
+  }
+
+  claim if are_alike and best_clear_angle(sections[0], stops) returns alone {
+    result.angle == alone
+  }
+
+  var angle = stops.nearest(facing_sun(sections[0])), mark = Mark.tracking
+  for done, section in sections {
+    invariant every i in 0..done { not sections[i].is_shaded(angle) }
+    invariant mark != :stowed
+    invariant (mark == :backtracking) == any i in 0..done { sections[i].true_tracking_shades() }
+    invariant stops.low <= angle <= stops.high
+    invariant angle == goal or any i in 0..done { sections[i].is_shaded(goal) }
+    invariant angle == goal or any i in 0..done {
+      min(goal, sections[i].ground) <= angle <= max(goal, sections[i].ground)
+        and sections[i].is_shaded(toward(goal, angle))
+    }
+
+    invariant if done == 0 { angle == goal }
+    invariant if done > 0 and are_alike and best_clear_angle(sections[0], stops) returns alone {
+      angle == alone
+    }
+
+    if section.true_tracking_shades() { mark = :backtracking }
+
+    // Backing away for this gap only narrows the shadow, so the earlier gaps stay clear.
+    if section.shades(angle) {
+      spec before = angle
+      angle = best_clear_angle(section, stops)
+      prove not section.is_shaded(angle)
+      prove every i in 0..done { not sections[i].is_shaded(angle) } by {
+        rows.narrower_suits_too(section, sections[i], before, angle)
+      }
+    }
+  }
+
+  Command { angle, mark, state: stops.state_without_shade(angle) }
+}
+
+spec fn backs_away_for(gap: Layout, position: sun.Position, goal: Angle, angle: Angle) -> Bool {
+  min(goal, gap.slope_across) <= angle <= max(goal, gap.slope_across)
+    and optics.shades(gap, position, toward(goal, angle))
 }
 
 fn stowed(stops: Stops) -> Command {
@@ -135,6 +254,7 @@ fn best_clear_angle(section: CrossSection, stops: Stops) -> Angle {
       or (result == stops.high and section.ground > stops.high)
   }
 
+  claim if stops.low <= section.ground <= stops.high { not section.is_shaded(result) }
   claim if not section.shades(goal) { result == goal }
   claim section.shades(result) or result == goal or section.shades(toward(goal, result))
 

@@ -26,6 +26,19 @@ pub spec fn shades(layout: Layout, position: Position, angle: Angle) -> Bool {
   overlaps(panel_width(layout), layout.slope_across, true_tracking(layout, position), angle)
 }
 
+// The same, for neighbours that each have their own angle. Half of each panel reaches into the gap,
+// so they shade if one blocks more than its share of the light, by more than the other leaves.
+pub spec fn shades_at_two_angles(
+  layout: Layout,
+  position: Position,
+  one: Angle,
+  other: Angle,
+) -> Bool {
+  between_axles = light(layout, position, layout.slope_across)
+  panel_width(layout) * light(layout, position, one) - between_axles
+    > between_axles - panel_width(layout) * light(layout, position, other)
+}
+
 // The same, for a panel that shows the sun its whole width.
 pub spec fn true_tracking_shades(layout: Layout, position: Position) -> Bool {
   panel_width(layout) > seen_from(true_tracking(layout, position), layout.slope_across)
@@ -54,8 +67,28 @@ pub proof fn more_light_shades_too(layout: Layout, position: Position, angle: An
   )
 }
 
+pub proof fn clear_angles_can_be_mixed(
+  layout: Layout,
+  position: Position,
+  one: Angle,
+  other: Angle,
+) {
+  require not shades(layout, position, one) and not shades(layout, position, other)
+  claim not shades_at_two_angles(layout, position, one, other)
+
+  neither_is_over(
+    panel_width(layout) * light(layout, position, one),
+    panel_width(layout) * light(layout, position, other),
+    light(layout, position, layout.slope_across),
+  )
+}
+
+proof fn neither_is_over(one: F64, other: F64, limit: F64) {
+  claim if not (one > limit) and not (other > limit) { not (one - limit > limit - other) }
+}
+
 // Rounding can't put two products in the wrong order.
-proof fn product_keeps_order(share: F64, less: F64, more: F64, limit: F64) {
+pub proof fn product_keeps_order(share: F64, less: F64, more: F64, limit: F64) {
   require 0.0 <= share <= 1.0
   claim if less <= more and share * less > limit and limit >= 0.0 { share * more > limit }
 }
@@ -71,6 +104,6 @@ pub spec fn overlaps(width: F64, ground: Angle, sun_angle: F64, angle: Angle) ->
 }
 
 // How wide a strip of width 1 at this angle looks from the sun.
-spec fn seen_from(sun_angle: F64, angle: Angle) -> F64 {
+pub spec fn seen_from(sun_angle: F64, angle: Angle) -> F64 {
   (F64(angle) - sun_angle).to_radians().cos().abs()
 }

@@ -43,7 +43,7 @@ pub fn Layout.cross_section(self, position: sun.Position) -> CrossSection {
 
 // Returns the rotation that faces the sun, which is the same for all rows that are parallel.
 // Returns none if the sun is straight along the axle.
-pub fn Layout.sun_angle(self, position: sun.Position) -> F64? {
+fn Layout.sun_angle(self, position: sun.Position) -> F64? {
   // In the tracker's frame, y runs along the axle, x is to its right and z is a level panel's
   // normal. It's reached from east, north and up by turning clockwise, and then dipping the axle.
   tracker = space.Quat.from_euler(:zxy, -@azimuth.to_radians(), -@slope_along.to_radians(), 0.0)
@@ -55,7 +55,7 @@ pub fn Layout.sun_angle(self, position: sun.Position) -> F64? {
 }
 
 // A sun that has no angle is given the ground's, which means that nothing shades.
-pub fn Layout.cross_section_at(self, sun_angle: F64?) -> CrossSection {
+fn Layout.cross_section_at(self, sun_angle: F64?) -> CrossSection {
   CrossSection {
     sun_angle: sun_angle else F64(@slope_across),
     ground: @slope_across,
@@ -65,6 +65,71 @@ pub fn Layout.cross_section_at(self, sun_angle: F64?) -> CrossSection {
 
 pub fn Layout.is_parallel_to(self, other: Layout) -> Bool {
   @azimuth.bits() == other.azimuth.bits() and @slope_along.bits() == other.slope_along.bits()
+}
+
+// Returns each layout's cross section, and only works out the sun's angle once.
+pub fn cross_sections(layouts: [Layout], position: sun.Position) -> List<CrossSection> {
+  proved require layouts.size > 0 and every layout in layouts { layout.is_parallel_to(layouts[0]) }
+  claim result.size == layouts.size
+  claim every i in 0..layouts.size {
+    identical(result[i].sun_angle, optics.true_tracking(layouts[i], position))
+      and result[i].ground == layouts[i].slope_across
+      and identical(result[i].coverage, optics.panel_width(layouts[i]))
+  }
+
+  claim share_the_sun(result)
+
+  sun_angle = layouts[0].sun_angle(position)
+  sections = layouts.map(layout => layout.cross_section_at(sun_angle))
+  prove every section in sections {
+    if sun_angle is none { optics.seen_from(section.sun_angle, section.ground) == 1.0 }
+  } by {
+    faces_itself(section.ground)
+  }
+
+  sections
+}
+
+proof fn faces_itself(ground: SlopeAcross) {
+  claim optics.seen_from(F64(ground), ground) == 1.0
+
+  turn = F64(ground) - F64(ground)
+  prove turn == 0.0
+  prove turn.to_radians().cos() == 1.0
+}
+
+pub spec fn CrossSection.is_shaded(self, angle: Angle) -> Bool {
+  optics.overlaps(@coverage, @ground, @sun_angle, angle)
+}
+
+// They all face the sun at one angle, unless it's along the axles, and then none of them shades.
+pub spec fn share_the_sun(sections: [CrossSection]) -> Bool {
+  (every section in sections { identical(section.sun_angle, sections[0].sun_angle) })
+    or every section in sections {
+      not (section.coverage > optics.seen_from(section.sun_angle, section.ground))
+    }
+}
+
+// An angle that clears a gap which another angle shades is clear wherever that other angle is.
+pub proof fn narrower_suits_too(
+  gap: CrossSection,
+  other: CrossSection,
+  wide: Angle,
+  narrow: Angle,
+) {
+  require identical(gap.sun_angle, other.sun_angle)
+  claim if gap.is_shaded(wide) and not gap.is_shaded(narrow) and other.is_shaded(narrow) {
+    other.is_shaded(wide)
+  }
+
+  (more, less) = (optics.seen_from(gap.sun_angle, wide), optics.seen_from(gap.sun_angle, narrow))
+  optics.product_keeps_order(gap.coverage, more, less, optics.seen_from(gap.sun_angle, gap.ground))
+  optics.product_keeps_order(
+    other.coverage,
+    less,
+    more,
+    optics.seen_from(gap.sun_angle, other.ground),
+  )
 }
 
 // Returns true if a panel at this angle casts its shadow on the next row. That's when the band of
