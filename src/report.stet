@@ -61,6 +61,15 @@ fn line(tracker: Tracker, at: Moment) -> Text {
       == sun_words(time_text, seen) + command_words(drive.command(layout, stops, seen))
   }
 
+  claim if tracker.subject is :one_drive(motor) {
+    result.bytes.word_list() == sun_words(time_text, seen) + command_words(motor.command(seen))
+  }
+
+  claim if tracker.subject is :every_drive(drives) {
+    result.bytes.word_list()
+      == sun_words(time_text, seen) + survey_words(seen, commands_for(drives, seen))
+  }
+
   // It's one line, so long as the time's text is.
   claim if is_one_line(time_text) { is_one_line(result) }
 
@@ -70,7 +79,7 @@ fn line(tracker: Tracker, at: Moment) -> Text {
     :even_ground(layout, stops) =>
       command_line(time, position, drive.command(layout, stops, position))
     :one_drive(motor) => command_line(time, position, motor.command(position))
-    :every_drive(drives) => survey_line(time, position, drives)
+    :every_drive(drives) => survey_line(time, position, drives, commands_for(drives, position))
   }
 }
 
@@ -81,6 +90,19 @@ spec fn sun_words(time: [u8], position: sun.Position) -> [[u8]] {
 
 spec fn command_words(command: Command) -> [[u8]] {
   [fixed_point_text(command.angle.units, 2), command.mark.name.bytes, command.state.name.bytes]
+}
+
+// One mark for the whole farm, and then each drive's angle.
+spec fn survey_words(position: sun.Position, commands: [Command]) -> [[u8]] {
+  mark = if position.elevation < 0 {
+    Mark.stowed
+  } else if any command in commands { command.mark == :backtracking } {
+    Mark.backtracking
+  } else {
+    Mark.tracking
+  }
+
+  [mark.name.bytes] + commands.map(command => fixed_point_text(command.angle.units, 2))
 }
 
 fn command_line(time: Str, position: sun.Position, command: Command) -> Text {
@@ -128,15 +150,41 @@ fn columns(time: Str, azimuth: Str, elevation: Str, angle: Str, mark: Str, state
   "{time.pad_end(25)}  {numbers}  {mark.pad_end(12)}  {state}"
 }
 
-fn survey_line(time: Str, position: sun.Position, drives: [Drive]) -> Text {
-  commands = drives.map(motor => motor.command(position))
+fn commands_for(drives: [Drive], position: sun.Position) -> List<Command> {
+  claim result.size == drives.size
+  claim every index, motor in drives { result[index] == motor.command(position) }
+
+  drives.map(motor => motor.command(position))
+}
+
+fn survey_line(time: Str, position: sun.Position, drives: [Drive], commands: [Command]) -> Text {
+  claim result.bytes.word_list() == sun_words(time, position) + survey_words(position, commands)
+  claim if is_one_line(time) { is_one_line(result) }
+
+  mark = overall_mark(position, commands)
+  angles = commands.map(command => command.angle.text())
+  proof {
+    a_number_is_a_word(position.azimuth.units, 3)
+    a_number_is_a_word(position.elevation.units, 3)
+    a_word_is_not_split(mark.name.bytes)
+  }
+
+  prove every index in 0..angles.size {
+    angles[index].bytes.word_list() == [angles[index].bytes] and is_one_line(angles[index])
+  } by {
+    a_number_is_a_word(commands[index].angle.units, 2)
+  }
+
+  prove angles.map(cell => cell.bytes)
+    == commands.map(command => fixed_point_text(command.angle.units, 2))
+
   survey_columns(
     time,
     position.azimuth.text(),
     position.elevation.text(),
-    overall_mark(position, commands).name,
+    mark.name,
     drives,
-    commands.map(command => command.angle.text()),
+    angles,
   )
 }
 
@@ -154,11 +202,35 @@ fn survey_columns(
   cells: [Text],
 ) -> Text {
   require cells.size == drives.size
+  spec front_words = time.bytes.word_list()
+    + azimuth.bytes.word_list()
+    + elevation.bytes.word_list()
+    + mark.bytes.word_list()
+  spec are_words = every cell in cells { cell.bytes.word_list() == [cell.bytes] }
+  spec are_unbroken = is_one_line(time)
+    and is_one_line(azimuth)
+    and is_one_line(elevation)
+    and is_one_line(mark)
+    and every cell in cells { is_one_line(cell) }
+  claim if are_words {
+    result.bytes.word_list() == front_words + cells.map(cell => cell.bytes)
+  }
 
+  claim if are_unbroken { is_one_line(result) }
+
+  proof first_columns_stay_apart(time, azimuth, elevation, mark)
   numbers = "{azimuth.pad_start(11)}  {elevation.pad_start(13)}"
   var text = "{time.pad_end(25)}  {numbers}  {mark.pad_end(12)}"
   for index, cell in cells {
-    text.add("  {cell.pad_start(max(6, drives[index].name.size))}")
+    invariant if are_words {
+      text.bytes.word_list() == front_words + cells[..index].map(done => done.bytes)
+    }
+
+    invariant if are_unbroken { is_one_line(text) }
+
+    width = max(6, drives[index].name.size)
+    proof another_column(text, cell, width)
+    text.add("  {cell.pad_start(width)}")
   }
 
   text

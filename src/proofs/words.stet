@@ -43,3 +43,26 @@ proof fn columns_stay_apart(a: [u8], b: [u8], c: [u8], d: [u8], e: [u8], f: [u8]
   gap_separates(b.pad_start(11, ' '), c.pad_start(13, ' '))
   gap_separates(front, e.pad_end(12, ' '))
 }
+
+proof fn first_columns_stay_apart(a: [u8], b: [u8], c: [u8], d: [u8]) {
+  spec numbers = b.pad_start(11, ' ') + "  " + c.pad_start(13, ' ')
+  claim (a.pad_end(25, ' ') + "  " + numbers + "  " + d.pad_end(12, ' ')).word_list()
+    == a.word_list() + b.word_list() + c.word_list() + d.word_list()
+
+  padding_adds_no_word(a, 25)
+  padding_adds_no_word(b, 11)
+  padding_adds_no_word(c, 13)
+  padding_adds_no_word(d, 12)
+  gap_separates(b.pad_start(11, ' '), c.pad_start(13, ' '))
+  gap_separates(a.pad_end(25, ' '), numbers)
+  gap_separates(a.pad_end(25, ' ') + "  " + numbers, d.pad_end(12, ' '))
+}
+
+proof fn another_column(before: [u8], cell: [u8], width: Int) {
+  spec joined = before + "  " + cell.pad_start(width, ' ')
+  claim joined.word_list() == before.word_list() + cell.word_list()
+  claim if is_one_line(before) and is_one_line(cell) { is_one_line(joined) }
+
+  padding_adds_no_word(cell, width)
+  gap_separates(before, cell.pad_start(width, ' '))
+}
