@@ -69,6 +69,20 @@ fn main() -> u8 {
     }
   }
 
+  // With a survey, it's for the drives of the rows that were read from that file.
+  claim before report.print(tracker, _) {
+    any cli.read<Options>(_, _, _, _, _) returned options {
+      options.survey is none or any survey.drives(surveyed, common) returned drives {
+        options.ask_for_drives(common, drives, tracker.subject)
+          and any survey_file.parse(contents) returned found {
+            identical(found, surveyed) and any io.read(path, _) returned read_back {
+              read_back == contents and options.survey is some(file) and path == file.path()
+            }
+          }
+      }
+    }
+  }
+
   // Unless an option, the zone or the survey is refused, it prints the table once, and nothing
   // else. It exits with 0 only if none of that was lost.
   claim if cli.read<Options> failed _
@@ -129,4 +143,24 @@ spec fn Options.ask_for_even_ground(self, subject: report.Subject) -> Bool {
     and layout.width == @width
     and stops.low == @min_angle
     and stops.high == @max_angle
+}
+
+spec fn Options.ask_for_drives(
+  self,
+  common: survey.Common,
+  drives: [drive.Drive],
+  subject: report.Subject,
+) -> Bool {
+  common.azimuth == @azimuth
+    and common.slope_along == @slope_along
+    and common.width == @width
+    and common.stops.low == @min_angle
+    and common.stops.high == @max_angle
+    and match subject {
+      :even_ground(_, _) => false
+      :one_drive(chosen) => @drive is some(name)
+        and chosen.name == name.text()
+        and any motor in drives { identical(motor, chosen) }
+      :every_drive(all) => @drive is none and identical(all, drives)
+    }
 }

@@ -38,25 +38,92 @@ fn Fault.reason(self) -> LogLine {
 // A drive may have many rows, so this gives the position too. Quoting would cut a long name short.
 fn named(row: Row) -> LogLine { "{system.unquoted_line(row.drive)} at {row.position}" }
 
+// The ground between two rows that are neighbours, and the names of their drives.
+data Gap { left: Text, right: Text, layout: Layout }
+
 // Returns the drives in the order that the rows first name them.
 pub fn drives(surveyed: [Row], common: Common) -> List<Drive> fails Refusal {
-  if surveyed.size < 2 { fail :too_few_rows }
-
-  var gaps_by_drive = Map<Text, List<Layout>>()
-  for row in surveyed { gaps_by_drive[row.drive] = [] }
-
-  across = surveyed.sorted_by(row => row.position)
-  for index in 1..across.size {
-    (left, right) = (across[index - 1], across[index])
-    gap = gap_between(left, right, common) catch fault { fail :wrong_gap(left, right, fault) }
-    gaps_by_drive[left.drive].push(gap)
-    if right.drive != left.drive { gaps_by_drive[right.drive].push(gap) }
+  // Every row has its drive, and a drive has the gaps beside its rows, and no others.
+  claim if succeeds {
+    every row in surveyed {
+      any motor in result { motor.name == row.drive }
+    }
   }
 
-  gaps_by_drive.map((name, gaps) => Drive { name, stops: common.stops, gaps })
+  claim if succeeds and gaps_across(surveyed, common) returns gaps {
+    every motor in result {
+      motor.stops == common.stops and identical(motor.gaps, beside(motor.name, gaps))
+    }
+  }
+
+  var by_drive = Map<Text, List<Layout>>()
+  for done, row in surveyed {
+    invariant every i in 0..done { by_drive.has(surveyed[i].drive) }
+    invariant every _, layouts in by_drive { layouts.is_empty() }
+
+    by_drive[row.drive] = []
+  }
+
+  gaps = gaps_across(surveyed, common)
+  for done, gap in gaps {
+    invariant every row in surveyed { by_drive.has(row.drive) }
+    invariant every name, layouts in by_drive { identical(layouts, beside(name, gaps[..done])) }
+
+    by_drive[gap.left].push(gap.layout)
+    if gap.right != gap.left { by_drive[gap.right].push(gap.layout) }
+  }
+
+  by_drive.map((name, layouts) => Drive { name, stops: common.stops, gaps: layouts })
 }
 
-fn gap_between(left: Row, right: Row, common: Common) -> Layout fails Fault {
+spec fn beside(name: Str, gaps: [Gap]) -> [Layout] {
+  gaps.filter(gap => gap.left == name or gap.right == name).map(gap => gap.layout)
+}
+
+// Returns the gaps from left to right.
+fn gaps_across(surveyed: [Row], common: Common) -> List<Gap> fails Refusal {
+  spec in_order = left_to_right(surveyed)
+  claim if succeeds { result.size == surveyed.size - 1 }
+  claim if succeeds {
+    every at, gap in result { gap.is_between(in_order[at], in_order[at + 1], common) }
+  }
+
+  if surveyed.size < 2 { fail :too_few_rows }
+
+  across = left_to_right(surveyed)
+  var gaps = List<Gap>()
+  for index in 1..across.size {
+    invariant gaps.size == index - 1
+    invariant every at, gap in gaps { gap.is_between(across[at], across[at + 1], common) }
+
+    (left, right) = (across[index - 1], across[index])
+    layout = layout_between(left, right, common) catch fault { fail :wrong_gap(left, right, fault) }
+    gaps.push(Gap { left: left.drive, right: right.drive, layout })
+  }
+
+  gaps
+}
+
+fn left_to_right(surveyed: [Row]) -> List<Row> {
+  claim is_permutation(result, surveyed)
+  claim every at in 1..result.size { result[at - 1].position <= result[at].position }
+
+  surveyed.sorted_by(row => row.position)
+}
+
+spec fn Gap.is_between(self, left: Row, right: Row, common: Common) -> Bool {
+  @left == left.drive
+    and @right == right.drive
+    and if layout_between(left, right, common) returns layout { identical(@layout, layout) }
+}
+
+fn layout_between(left: Row, right: Row, common: Common) -> Layout fails Fault {
+  claim if succeeds {
+    result.azimuth == common.azimuth
+      and result.slope_along == common.slope_along
+      and result.width == common.width
+  }
+
   Common { azimuth, slope_along, width, stops } = common
   distance = difference(right.position, left.position)
   if not (width < distance) { fail :too_narrow }
