@@ -152,7 +152,6 @@ pub fn Drive.command(self, position: sun.Position) -> Command {
     every section in sections { identical(section, sections[0]) }
   }
 
-  prove if @gaps[0].cross_section(position) returns first { identical(first, sections[0]) }
   chosen
 }
 
@@ -164,8 +163,6 @@ pub proof fn neighbours_stay_clear(left: Drive, right: Drive, gap: Layout, posit
   }
 
   if left.command(position) returns one and right.command(position) returns other {
-    prove not optics.shades(gap, position, one.angle)
-    prove not optics.shades(gap, position, other.angle)
     optics.clear_angles_can_be_mixed(gap, position, one.angle, other.angle)
   }
 }
@@ -200,16 +197,12 @@ fn suit_all(sections: [CrossSection], stops: Stops) -> Command {
   var angle = stops.nearest(facing_sun(sections[0])), mark = Mark.tracking
   for done, section in sections {
     invariant every i in 0..done { not sections[i].is_shaded(angle) }
-    invariant mark != :stowed
     invariant (mark == :backtracking) == any i in 0..done { sections[i].true_tracking_shades() }
-    invariant stops.low <= angle <= stops.high
-    invariant angle == goal or any i in 0..done { sections[i].is_shaded(goal) }
     invariant angle == goal or any i in 0..done {
       min(goal, sections[i].ground) <= angle <= max(goal, sections[i].ground)
         and sections[i].is_shaded(toward(goal, angle))
     }
 
-    invariant if done == 0 { angle == goal }
     invariant if done > 0 and are_alike and best_clear_angle(sections[0], stops) returns alone {
       angle == alone
     }

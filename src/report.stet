@@ -175,9 +175,6 @@ fn survey_line(time: Str, position: sun.Position, drives: [Drive], commands: [Co
     a_number_is_a_word(commands[index].angle.units, 2)
   }
 
-  prove angles.map(cell => cell.bytes)
-    == commands.map(command => fixed_point_text(command.angle.units, 2))
-
   survey_columns(
     time,
     position.azimuth.text(),

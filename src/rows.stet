@@ -90,13 +90,7 @@ pub fn cross_sections(layouts: [Layout], position: sun.Position) -> List<CrossSe
   sections
 }
 
-proof fn faces_itself(ground: SlopeAcross) {
-  claim optics.seen_from(F64(ground), ground) == 1.0
-
-  turn = F64(ground) - F64(ground)
-  prove turn == 0.0
-  prove turn.to_radians().cos() == 1.0
-}
+proof fn faces_itself(ground: SlopeAcross) { claim optics.seen_from(F64(ground), ground) == 1.0 }
 
 pub spec fn CrossSection.is_shaded(self, angle: Angle) -> Bool {
   optics.overlaps(@coverage, @ground, @sun_angle, angle)

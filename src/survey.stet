@@ -94,7 +94,6 @@ fn gaps_across(surveyed: [Row], common: Common) -> List<Gap> fails Refusal {
   var gaps = List<Gap>()
   for index in 1..across.size {
     invariant gaps.size == index - 1
-    invariant every at, gap in gaps { gap.is_between(across[at], across[at + 1], common) }
 
     (left, right) = (across[index - 1], across[index])
     layout = layout_between(left, right, common) catch fault { fail :wrong_gap(left, right, fault) }

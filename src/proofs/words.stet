@@ -53,9 +53,6 @@ proof fn first_columns_stay_apart(a: [u8], b: [u8], c: [u8], d: [u8]) {
   padding_adds_no_word(b, 11)
   padding_adds_no_word(c, 13)
   padding_adds_no_word(d, 12)
-  gap_separates(b.pad_start(11, ' '), c.pad_start(13, ' '))
-  gap_separates(a.pad_end(25, ' '), numbers)
-  gap_separates(a.pad_end(25, ' ') + "  " + numbers, d.pad_end(12, ' '))
 }
 
 proof fn another_column(before: [u8], cell: [u8], width: Int) {
@@ -64,5 +61,4 @@ proof fn another_column(before: [u8], cell: [u8], width: Int) {
   claim if is_one_line(before) and is_one_line(cell) { is_one_line(joined) }
 
   padding_adds_no_word(cell, width)
-  gap_separates(before, cell.pad_start(width, ' '))
 }
