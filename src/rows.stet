@@ -25,11 +25,18 @@ pub data Layout {
 } where width < spacing
 
 // The rows and the sun as they look from the end of an axle, which is all that shading depends on.
-pub data CrossSection {
-  sun_angle: F64,  // the rotation that true tracking would take, from -180 to 180 degrees
-  ground: SlopeAcross,
-  coverage: Share,  // a panel's width, over the distance from axle to axle along the ground
+pub type CrossSection {
+  // The rotation that true tracking would take, from -180 to 180 degrees.
+  pub readonly sun_angle: F64,
+  pub readonly ground: SlopeAcross,
+
+  // A panel's width, over the distance from axle to axle along the ground.
+  pub readonly coverage: Share,
+
+  // How wide that distance looks from the sun. It's kept since a search would work it out often.
+  ground_exposure: Share,
 }
+  claim identical(@ground_exposure, optics.seen_from(@sun_angle, @ground))
 
 pub type Share = F64 where 0.0 <= it <= 1.0
 
@@ -55,11 +62,13 @@ fn Layout.sun_angle(self, position: sun.Position) -> F64? {
 }
 
 // A sun that has no angle is given the ground's, which means that nothing shades.
-fn Layout.cross_section_at(self, sun_angle: F64?) -> CrossSection {
+fn Layout.cross_section_at(self, found: F64?) -> CrossSection {
+  sun_angle = found else F64(@slope_across)
   CrossSection {
-    sun_angle: sun_angle else F64(@slope_across),
+    sun_angle,
     ground: @slope_across,
     coverage: @width / @spacing * foreshortening(F64(@slope_across)),
+    ground_exposure: foreshortening(F64(@slope_across) - sun_angle),
   }
 }
 
@@ -138,11 +147,11 @@ pub fn CrossSection.shades(self, angle: Angle) -> Bool {
   claim if result { @true_tracking_shades() }
 
   proof product_is_no_larger(@coverage, @exposure(angle))
-  @coverage * @exposure(angle) > @exposure(@ground)
+  @coverage * @exposure(angle) > @ground_exposure
 }
 
 // Returns true if a panel that faced the sun squarely would shade the next row.
-pub fn CrossSection.true_tracking_shades(self) -> Bool { @coverage > @exposure(@ground) }
+pub fn CrossSection.true_tracking_shades(self) -> Bool { @coverage > @ground_exposure }
 
 // Returns how wide a strip at this angle looks from the sun, as a share of its real width.
 fn CrossSection.exposure(self, angle: Angle) -> Share { foreshortening(F64(angle) - @sun_angle) }
