@@ -21,13 +21,60 @@ time                       sun_azimuth  sun_elevation   angle  mark          dri
 ```
 
 `drive` is `pinned` when the angle is on a stop, and `shading` when it's on a stop and the shadow
-reaches the next row. It exits with 2 for a wrong option, and with 101 as soon as the table can't be
-written. If a reader such as `head` closes the pipe, it exits quietly with 141.
+reaches the next row. It exits with 2 for a wrong option or survey, and with 101 as soon as the table
+can't be written. If a reader such as `head` closes the pipe, it exits quietly with 141.
+
+## Rolling ground
+If the ground isn't one plane, give a survey of the axles in place of `--spacing` and
+`--slope-across`, and each drive gets its own angle. With this in rows.csv:
+
+```text
+drive,position,height
+A1,0,101.20
+A2,5.5,101.05
+A3,11,100.60
+B,16.8,100.55
+B,22,100.90
+```
+
+    tmp/backtrack --latitude 39.74 --longitude -105.18 --zone America/Denver \
+      --azimuth 180 --slope-along 2 --survey rows.csv --width 2.2 \
+      --min-angle -60 --max-angle 60 --from 2027-03-20 --to 2027-03-20 --step 3h
+
+```text
+time                       sun_azimuth  sun_elevation  mark              A1      A2      A3       B
+2027-03-20T00:00:00-06:00      334.213        -47.536  stowed          0.00    0.00    0.00    0.00
+2027-03-20T03:00:00-06:00       39.792        -42.962  stowed          0.00    0.00    0.00    0.00
+2027-03-20T06:00:00-06:00       79.006        -13.132  stowed          0.00    0.00    0.00    0.00
+2027-03-20T09:00:00-06:00      108.805         21.103  backtracking  -41.93  -28.36  -28.36  -60.00
+2027-03-20T12:00:00-06:00      154.401         47.299  tracking      -21.19  -21.19  -21.19  -21.19
+2027-03-20T15:00:00-06:00      219.716         42.803  tracking       33.86   33.86   33.86   33.86
+2027-03-20T18:00:00-06:00      258.970         13.118  backtracking   27.50   27.50   26.60   10.23
+2027-03-20T21:00:00-06:00      288.847        -21.078  stowed          0.00    0.00    0.00    0.00
+```
+
+The drives are in the order that the file first names them, and the mark is `backtracking` if any of
+them is. Add `--drive B` to get the six columns of the first table, for that drive alone.
+
+Measure all the rows on one line, square to them on the map, and list them in any order. `position`
+is the axle's level distance to the right and `height` is vertical, both in the unit of `--width`.
+`drive` names the row's motor, in ASCII letters, digits, `-`, `_` and `.`, and case matters. Rows
+that name the same drive turn together. CRLF, a byte-order mark, blank lines and spaces around
+fields are accepted, but there's no quoting.
+
+A gap lies between two rows that are neighbours by position. Its slope is
+`atan((left height − right height) ÷ spacing × cos(slope along))`, to the nearest hundredth of a
+degree, and shade is judged on that slope. A drive backs away until its angle suits every gap beside
+its rows, as if the row across each gap stood at that angle too. A survey is refused if it has fewer
+than two rows, or a gap that's no wider than a panel, or whose slope is outside the stops.
+
+**Only neighbours count.** Shade from farther rows, or from hills, isn't modelled.
 
 ## Options
-All of them are required. Angles are in degrees, and right and left are as you look along a row
-toward `--azimuth`. So with `--azimuth 180`, a positive angle faces the panels west, and positive
-slopes fall to the south and the west. These are pvlib's signs.
+Give either `--survey`, or both `--spacing` and `--slope-across`. All the others but `--drive` are
+required. Angles are in degrees, and right and left are as you look along a row toward `--azimuth`.
+So with `--azimuth 180`, a positive angle faces the panels west, and positive slopes fall to the
+south and the west. These are pvlib's signs.
 
 | Option | Meaning |
 |-|-|
@@ -37,6 +84,8 @@ slopes fall to the south and the west. These are pvlib's signs.
 | `--slope-along` | How steeply the axles fall toward the azimuth. |
 | `--slope-across` | How steeply the ground falls to the right, to two decimal places. It's the angle at which a panel lies parallel to the ground. If you surveyed a slope `s` in a vertical plane, give `atan(tan(s) × cos(slope along))`. |
 | `--spacing`, `--width` | The level distance from axle to axle, and the panel's width across the row, in any one unit. The width has to be the smaller. |
+| `--survey` | A file with each row's drive, position and height, as above. |
+| `--drive` | With `--survey`, the one drive to print the table for. |
 | `--min-angle`, `--max-angle` | The stops, from -90 to 90, to two decimal places. Level is 0. |
 | `--from`, `--to` | The first and last local days, both included, in the years 0001 to 9998. |
 | `--step` | Whole seconds of elapsed time, such as `30s`, `5m` or `1h`. |
@@ -49,7 +98,7 @@ the survey or the drive. To get one, add a little to `--width`.
 "Shades" and "true tracking" here mean the formulas in src/optics.stet. The program has its own
 code for both, which is proved to agree with them.
 
-Of each command:
+Of each command on even ground:
 - The angle is always within the stops.
 - A row only shades its neighbour when it's on the stop nearest to lying parallel to the ground,
   and it's flagged as shading just when it does. If the stops let it lie parallel, it never shades.
@@ -63,16 +112,28 @@ Of each command:
   degree: one more hundredth toward it would shade, and so would any angle that catches as much
   light as that one does.
 
+Of each drive in a survey that's accepted:
+- Every row that was read has its drive, and a drive's gaps are just those beside its rows, from
+  left to right. Working out each gap's spacing and slope is only tested.
+- The angle is always within the stops, and by day it shades in none of those gaps. Nor do two
+  neighbours shade each other when their drives' angles differ.
+- It's stowed as on even ground. Otherwise it's backtracking just when true tracking would shade in
+  one of its gaps.
+- It's at its goal, as above, whenever that suits all its gaps. Otherwise it has backed away toward
+  the ground of a gap that would shade if it were one hundredth of a degree nearer the goal.
+- If its gaps all have the same spacing and slope, its command is the one for that even ground.
+
 Of the table:
-- Unless an option or the zone is refused, it's printed once, for the site, zone, rows, stops,
-  dates and step that were read, and nothing else goes to standard output.
+- Unless an option, the zone or the survey is refused, it's printed once, for the site, zone, rows,
+  stops, drive, dates and step that were read, and nothing else goes to standard output.
 - The first step is the moment that the local clocks first reach `--from`. The rest follow one
   `--step` apart, for as long as the clocks have never passed `--to`.
 - After the heading, one line is printed for each step, in order, and each step is at least a
   second later than the one before. It only stops short if output is lost, and then exits with 101.
 - After its time, a line's columns are the sun's azimuth and elevation as worked out for that step,
-  and then the angle, mark and flag of the command for that sun. There's no line break among
-  or after them.
+  and then the angle, mark and flag of the command for that sun. For a whole survey, they're the
+  sun, one mark for all the drives, and each drive's angle. There's no line break among or after
+  them.
 
 ## What's only tested
 - That the formulas in src/optics.stet describe real shadows. The prover doesn't know what a cosine
@@ -83,12 +144,18 @@ Of the table:
 - The sun's position, against published examples, Bennett's formula for refraction, and the
   Astronomical Almanac's formulas from 1950 to 2050.
 - Turning the command line's text into options and a zone, and refusing wrong ones.
-- The heading, and the text of a line's time. Times are read back at every clock change in every
-  zone up to 2040. The zones' rules come from the tz database, and are taken on trust.
-- That it stops promptly on a full disk, and its exit codes for a wrong option and a closed pipe.
+- Reading a survey's text, working out a gap's spacing and slope, which surveys are refused, and
+  that the drives are in the file's order.
+- The heading, the columns' widths, and the text of a line's time. Times are read back at every
+  clock change in every zone up to 2040. The zones' rules come from the tz database, and are taken
+  on trust.
+- That a year of 5-minute steps for 200 drives of two rows each takes under a minute. It takes some
+  seconds, and the time grows with the number of rows.
+- That it stops promptly on a full disk, and its exit codes for a refusal and a closed pipe.
 - The whole program at once. Generated tables, in any zone and at any fixed offset, are read back,
-  and each line is checked against the rules above.
+  and each line is checked against the rules above. So are the tables for generated surveys.
 - That the program ends and doesn't panic. The proofs are about the calls that return.
 
 ## What's checked as it runs
-The options' ranges, and that the sun's angles are finite numbers.
+The options' ranges, that the sun's angles are finite numbers, and that each of a drive's gaps is
+wider than a panel and has a slope within the stops.
