@@ -21,8 +21,8 @@ time                       sun_azimuth  sun_elevation   angle  mark          dri
 ```
 
 `drive` is `pinned` when the angle is on a stop, and `shading` when it's on a stop and the shadow
-reaches the next row. It exits with 2 for a wrong option or survey, and with 101 as soon as the table
-can't be written. If a reader such as `head` closes the pipe, it exits quietly with 141.
+reaches the next row. It exits with 2 for a wrong option or survey, and with 101 as soon as the
+table can't be written. If a reader such as `head` closes the pipe, it exits quietly with 141.
 
 ## Rolling ground
 If the ground isn't one plane, give a survey of the axles in place of `--spacing` and
