@@ -111,6 +111,8 @@ fn main() -> u8 {
 
 // Fails if the survey can't be read, is refused, or doesn't have the drive.
 fn Options.subject(self) -> report.Subject {
+  claim if @survey is none { succeeds }
+
   Options { azimuth, slope_along, width, .. } = self
   stops = drive.Stops { low: @min_angle, high: @max_angle }
   file = @survey else {
