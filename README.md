@@ -60,7 +60,7 @@ Measure all the rows on one line, square to them on the map, and list them in an
 is the axle's level distance to the right and `height` is vertical, both in the unit of `--width`.
 `drive` names the row's motor, in ASCII letters, digits, `-`, `_` and `.`, and case matters. Rows
 that name the same drive turn together. CRLF, a byte-order mark, blank lines and spaces around
-fields are accepted, but there's no quoting.
+fields are accepted, but there's no quoting. A line of only commas and spaces is blank.
 
 A gap lies between two rows that are neighbours by position. Its slope is
 `atan((left height − right height) ÷ spacing × cos(slope along))`, to the nearest hundredth of a

@@ -300,6 +300,25 @@ test "a spreadsheet's survey, with linked rows and a long name, in Chile" with s
   })
 }
 
+test "a spreadsheet's empty rows are skipped" with scenarios {
+  contents = ",,\r\ndrive,position,height\r\nA1,0,101.2\r\n , ,\r\n"
+    + "A2,5.5,101.05\r\nA3,11,100.6\r\n,,\r\n,,,,\r\n"
+  expected = """
+    time                       sun_azimuth  sun_elevation  mark              A1      A2      A3
+    2027-03-20T00:00:00-06:00      334.213        -47.536  stowed          0.00    0.00    0.00
+    2027-03-20T03:00:00-06:00       39.792        -42.962  stowed          0.00    0.00    0.00
+    2027-03-20T06:00:00-06:00       79.006        -13.132  stowed          0.00    0.00    0.00
+    2027-03-20T09:00:00-06:00      108.805         21.103  backtracking  -41.93  -28.36  -28.36
+    2027-03-20T12:00:00-06:00      154.401         47.299  tracking      -21.19  -21.19  -21.19
+    2027-03-20T15:00:00-06:00      219.716         42.803  tracking       33.86   33.86   33.86
+    2027-03-20T18:00:00-06:00      258.970         13.118  backtracking   27.50   27.50   38.58
+    2027-03-20T21:00:00-06:00      288.847        -21.078  stowed          0.00    0.00    0.00
+    """
+  with_tool(() => {
+    expect run_survey(contents, "--step 3h") == CommandResult { stdout: "{expected}\n" }
+  })
+}
+
 test "a wrong survey is explained, and no table is printed" with scenarios {
   with_tool(() => {
     expect run_command(surveyed) == refused("\"rows.csv\": no such file or folder")

@@ -25,9 +25,9 @@ WrongLine is Shown {
 pub fn parse(contents: [u8]) -> List<Row> fails WrongLine {
   var rows = List<Row>(), is_past_heading = false
   for index, line in (contents.strip_prefix("\u{feff}") else contents).lines() {
-    if line.trim().is_empty() { continue }
-
     fields = line.split(',').map(field => field.trim())
+    if fields.all(field => field.is_empty()) { continue }  // A spreadsheet's empty row has commas.
+
     if is_past_heading {
       rows.push(parse_row(fields) catch mistake { fail WrongLine { number: index + 1, mistake } })
     } else if fields is ["drive", "position", "height"] {

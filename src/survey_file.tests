@@ -13,6 +13,12 @@ test "a file that's blank, or only has its heading, has no rows" {
   expect parse(each("", "\u{feff}", " \r\n\n", heading)).is_empty()
 }
 
+test "a line of only commas and spaces is blank, and still counts as a line" {
+  blank = each(",", ",,", ",,,,", " , ,", "\t,\t, ")
+  expect parse("\u{feff}{blank}\r\n{heading}{blank}\nA,1,2\n{blank}") == [row("A", 1.0, 2.0)]
+  expect parse("{blank}\n{heading}{blank}\nA,1") fails WrongLine { number: 4, mistake: :fields }
+}
+
 test "the heading has to be exact, and come first" {
   wrong = each(
     "A1,0,100",
@@ -51,7 +57,8 @@ test "the first wrong line is given by its number, counting every line" {
 
   not_utf8: List<u8> = ['A', 0xff, ',', '1', ',', '2']
   expect mistake_in(not_utf8) == :drive
-  expect mistake_in(",,") == :drive
+  expect mistake_in(",,0") == :drive and mistake_in("A,,") == :position
+  expect mistake_in(",,,0") == :fields
   expect mistake_in(heading.trim()) == :position
 }
 
