@@ -322,6 +322,6 @@ fn Stops.nearest(self, angle: Hundredths) -> Angle {
   angle.clamp(@low, @high)
 }
 
-fn Stops.state_without_shade(self, angle: Angle) -> State {
+pub fn Stops.state_without_shade(self, angle: Angle) -> State {
   if angle == @low or angle == @high { :pinned } else { :free }
 }

@@ -1,0 +1,58 @@
+const flat = Layout { azimuth: 180.0, slope_along: 0.0, slope_across: 0, spacing: 4.0, width: 2.0 }
+const wide_stops = Stops { low: -60, high: 60 }
+
+fn east(elevation: sun.Degrees) -> sun.Position { sun.Position { azimuth: 90, elevation } }
+fn west(elevation: sun.Degrees) -> sun.Position { sun.Position { azimuth: 270, elevation } }
+
+fn summary(chosen: Command) -> Text { "{chosen.angle} {chosen.mark.name} {chosen.state.name}" }
+
+fn on_flat(position: sun.Position, previous: Angle?, deadband: Deadband) -> Text {
+  summary(on_even_ground(flat, wide_stops, position, previous, deadband))
+}
+
+test "a drive waits until its usual angle is the whole deadband away, on either side" {
+  expect on_flat(east(45), -49.99, 5) == "-49.99 tracking free"
+  expect on_flat(east(45), -50, 5) == "-45.00 tracking free"
+  expect on_flat(east(45), -40.01, 5) == "-40.01 tracking free"
+  expect on_flat(east(45), -40, 5) == "-45.00 tracking free"
+  expect on_flat(east(45), -45.01, each(0, 0.01)) == "-45.00 tracking free"
+}
+
+test "it takes its usual angle on the first line, and to stow" {
+  expect on_flat(east(45), none, 90) == "-45.00 tracking free"
+  expect on_flat(west(-0.001), 0.01, 90) == "0.00 stowed free"
+}
+
+test "it's pinned or free by the angle where it waits" {
+  expect on_flat(west(30), 59.99, 5) == "59.99 tracking free"
+  expect on_flat(east(32), -60, 5) == "-60.00 tracking pinned"
+}
+
+test "while backtracking, it waits on the clear side of its usual angle, and not on the other" {
+  expect on_flat(west(14), 14.92, 5) == "14.92 backtracking free"
+  expect on_flat(west(14), 14.94, 5) == "14.93 backtracking free"
+}
+
+test "it doesn't wait on a stop where it would shade" {
+  expect on_flat(west(29), 60, 20) == "46.84 backtracking free"  // 61 - acos(2 sin 29)
+}
+
+test "it leaves the stowed angle at sunrise if that would shade" {
+  layout = Layout { ..flat, slope_across: 5 }
+  expect summary(on_even_ground(layout, wide_stops, east(5), 0, 20)) == "5.00 backtracking free"
+}
+
+test "a drive that can't get clear goes to its stop, however near it is" {
+  (layout, stops) = (Layout { ..flat, slope_across: 20 }, Stops { low: -10, high: 10 })
+  previous: Angle = each(-10, 9.99, 10)
+  expect summary(on_even_ground(layout, stops, east(20), previous, 90))
+    == "10.00 backtracking shading"
+}
+
+test "a surveyed drive only waits if that suits all its gaps" {
+  (wide, falling) = (Layout { ..flat, spacing: 40.0 }, Layout { ..flat, slope_across: 5 })
+  loose = Drive { name: "A", stops: wide_stops, gaps: [wide, falling] }
+  tight = Drive { ..loose, gaps: [wide, flat, falling] }
+  expect summary(in_survey(loose, west(14), 20, 30)) == "20.00 backtracking free"
+  expect summary(in_survey(tight, west(14), 20, 30)) == "14.93 backtracking free"
+}
