@@ -1,6 +1,7 @@
 // The command line.
 import cli
 import io
+import ./deadband { Deadband }
 import ./drive
 import ./local_time
 import ./report
@@ -28,6 +29,7 @@ data Options {
   from: schedule.Day,               // the first day, as YYYY-MM-DD
   to: schedule.Day,                 // the last day, which is included
   step: schedule.Step,              // the time between lines, such as 30s, 5m or 1h
+  deadband: Deadband = 0,           // a drive skips a smaller move, unless it would then shade
 }
   where survey is not none or drive is none, "--drive needs --survey",
     survey is not none or slope_across is not none, "--slope-across is needed",
@@ -52,11 +54,12 @@ Options is cli.Cli {
   min_angle as "--min-angle DEGREES",
   max_angle as "--max-angle DEGREES",
   from as "--from DATE",
-  to as "--to DATE"
+  to as "--to DATE",
+  deadband as "--deadband DEGREES"
 }
 
 fn main() -> u8 {
-  // The table is for the site, rows, stops and range that the user gave.
+  // The table is for the site, rows, stops, deadband and range that the user gave.
   claim before report.print(tracker, steps) {
     any cli.read<Options>(_, _, _, _, _) returned options { options.ask_for(tracker, steps) }
   }
@@ -104,7 +107,7 @@ fn main() -> u8 {
   subject = options.subject() catch e { return io.report(2, "backtrack: {e}") }
   steps = schedule.of_days(clocks, options.from, options.to, options.step)
   site = sun.Site { latitude: options.latitude, longitude: options.longitude }
-  tracker = report.Tracker { site, clocks, subject }
+  tracker = report.Tracker { site, clocks, subject, deadband: options.deadband }
   report.print(tracker, steps) catch e { return io.report(101, "backtrack: {e}") }
   0
 }
@@ -132,6 +135,7 @@ spec fn Options.ask_for(self, tracker: report.Tracker, steps: schedule.Schedule)
   tracker.site.latitude == @latitude
     and tracker.site.longitude == @longitude
     and (@survey is not none or @ask_for_even_ground(tracker.subject))
+    and tracker.deadband == @deadband
     and steps.spans(tracker.clocks, @from, @to)
     and steps.step == @step
 }

@@ -3,6 +3,7 @@ part proofs/words
 
 import io
 import zone { Zone }
+import ./deadband { Deadband }
 import ./drive { Command, Drive, Mark, Stops }
 import ./local_time
 import ./rows { Layout }
@@ -15,7 +16,7 @@ pub type Subject =
   | one_drive(Drive)
   | every_drive(List<Drive>)
 
-pub data Tracker { site: Site, clocks: Zone, subject: Subject }
+pub data Tracker { site: Site, clocks: Zone, subject: Subject, deadband: Deadband }
 
 // Fails, without working out the rest of the table, once standard output can't be written.
 pub fn print(tracker: Tracker, steps: Schedule) fails io.Error {
@@ -25,8 +26,23 @@ pub fn print(tracker: Tracker, steps: Schedule) fails io.Error {
     if done == 0 {
       text == heading(tracker.subject).bytes + "\n"
     } else {
-      done <= steps.count() and text == line(tracker, steps.at(done - 1)).bytes + "\n"
+      done <= steps.count()
+        and commands_for.calls.size == done
+        and last commands_for(_, position, _, _) returned commands
+        and position == sun.position(tracker.site, steps.at(done - 1))
+        and text == line(tracker, steps.at(done - 1), position, commands).bytes + "\n"
     }
+  }
+
+  // Each line's commands follow on from those of the line before.
+  claim before commands_for(subject, _, previous, band) {
+    identical(subject, tracker.subject)
+      and band == tracker.deadband
+      and if commands_for.calls.size == 0 {
+        previous.is_empty()
+      } else {
+        last commands_for returned commands and commands == previous
+      }
   }
 
   claim if succeeds { Stdout.write.calls.size == 1 + steps.count() }
@@ -37,7 +53,13 @@ pub fn print(tracker: Tracker, steps: Schedule) fails io.Error {
 
   io.with_stdout(add => {
     add("{heading(tracker.subject)}\n")
-    for index in 0..steps.count() { add("{line(tracker, steps.at(index))}\n") }
+    var commands = List<Command>()
+    for index in 0..steps.count() {
+      at = steps.at(index)
+      position = sun.position(tracker.site, at)
+      commands = commands_for(tracker.subject, position, commands, tracker.deadband)
+      add("{line(tracker, at, position, commands)}\n")
+    }
   })
 }
 
@@ -50,36 +72,57 @@ fn heading(subject: Subject) -> Text {
   columns("time", "sun_azimuth", "sun_elevation", "angle", "mark", "drive")
 }
 
-fn line(tracker: Tracker, at: Moment) -> Text {
-  spec seen = sun.position(tracker.site, at)
+// Returns a command for each drive in the table. `previous` has those of the line before, if any.
+fn commands_for(
+  subject: Subject,
+  position: sun.Position,
+  previous: [Command],
+  band: Deadband,
+) -> List<Command> {
+  claim if subject is :even_ground(layout, stops) {
+    result == [deadband.on_even_ground(layout, stops, position, previous.first()?.angle, band)]
+  }
+
+  claim if subject is :one_drive(motor) {
+    result == [deadband.in_survey(motor, position, previous.first()?.angle, band)]
+  }
+
+  claim if subject is :every_drive(drives) {
+    result.size == drives.size and every index, motor in drives {
+      result[index] == deadband.in_survey(motor, position, previous.get(index)?.angle, band)
+    }
+  }
+
+  match subject {
+    :even_ground(layout, stops) => [
+      deadband.on_even_ground(layout, stops, position, previous.first()?.angle, band),
+    ]
+    :one_drive(motor) => [deadband.in_survey(motor, position, previous.first()?.angle, band)]
+    :every_drive(drives) => List.filled_by(
+      drives.size,
+      index => deadband.in_survey(drives[index], position, previous.get(index)?.angle, band),
+    )
+  }
+}
+
+fn line(tracker: Tracker, at: Moment, position: sun.Position, commands: [Command]) -> Text {
   spec time_text = local_time.format(tracker.clocks, at)
 
-  // Split at its spaces, the line has the step's time, the sun at that time, and the command for
-  // that sun, in the heading's order.
-  claim if tracker.subject is :even_ground(layout, stops) {
-    result.bytes.word_list()
-      == sun_words(time_text, seen) + command_words(drive.command(layout, stops, seen))
-  }
-
-  claim if tracker.subject is :one_drive(motor) {
-    result.bytes.word_list() == sun_words(time_text, seen) + command_words(motor.command(seen))
-  }
-
-  claim if tracker.subject is :every_drive(drives) {
-    result.bytes.word_list()
-      == sun_words(time_text, seen) + survey_words(seen, commands_for(drives, seen))
-  }
+  // Split at its spaces, the line has the step's time, the sun and the commands, in the heading's
+  // order.
+  claim result.bytes.word_list()
+    == sun_words(time_text, position) + match tracker.subject {
+      :even_ground(_, _) | :one_drive(_) => command_words(commands[0])
+      :every_drive(_) => survey_words(position, commands)
+    }
 
   // It's one line, so long as the time's text is.
   claim if is_one_line(time_text) { is_one_line(result) }
 
   time = local_time.format(tracker.clocks, at)
-  position = sun.position(tracker.site, at)
   match tracker.subject {
-    :even_ground(layout, stops) =>
-      command_line(time, position, drive.command(layout, stops, position))
-    :one_drive(motor) => command_line(time, position, motor.command(position))
-    :every_drive(drives) => survey_line(time, position, drives, commands_for(drives, position))
+    :even_ground(_, _) | :one_drive(_) => command_line(time, position, commands[0])
+    :every_drive(drives) => survey_line(time, position, drives, commands)
   }
 }
 
@@ -148,13 +191,6 @@ fn columns(time: Str, azimuth: Str, elevation: Str, angle: Str, mark: Str, state
   proof columns_stay_apart(time, azimuth, elevation, angle, mark, state)
   numbers = "{azimuth.pad_start(11)}  {elevation.pad_start(13)}  {angle.pad_start(6)}"
   "{time.pad_end(25)}  {numbers}  {mark.pad_end(12)}  {state}"
-}
-
-fn commands_for(drives: [Drive], position: sun.Position) -> List<Command> {
-  claim result.size == drives.size
-  claim every index, motor in drives { result[index] == motor.command(position) }
-
-  drives.map(motor => motor.command(position))
 }
 
 fn survey_line(time: Str, position: sun.Position, drives: [Drive], commands: [Command]) -> Text {
