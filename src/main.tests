@@ -680,6 +680,14 @@ fn Request.gap(self, left: Axle, right: Axle) -> rows.Layout {
   rows.Layout { ..level, slope_across: rows.Hundredths.units(units) }
 }
 
+// Returns each gap, after the names of the drives on its left and right.
+fn Request.gaps(self, axles: [Axle]) -> List<(Text, Text, rows.Layout)> {
+  List.filled_by(
+    axles.size - 1,
+    at => (axles[at].drive, axles[at + 1].drive, @gap(axles[at], axles[at + 1])),
+  )
+}
+
 fn table_cells(arguments: Str) -> List<List<Text>> {
   run = run_command(arguments)
   expect run.exit_code == 0 and run.stderr == ""
@@ -694,10 +702,7 @@ test "a survey's tables keep the rules, and no row shades the next at their two 
   var shuffled = copy axles
   rng.shuffle(edit shuffled)
   names = Set.of(shuffled.map(axle => axle.drive)).keys()
-  gaps = List.filled_by(
-    axles.size - 1,
-    at => (axles[at].drive, axles[at + 1].drive, request.gap(axles[at], axles[at + 1])),
-  )
+  gaps = request.gaps(axles)
 
   with_tool(() => {
     write_file("rows.csv", survey_text(shuffled))
@@ -735,18 +740,98 @@ test "a survey's tables keep the rules, and no row shades the next at their two 
   })
 }
 
+fn random_deadband(edit rng: Rng) -> rows.Hundredths {
+  rows.Hundredths.units(rng.between(0, if rng.chance(0.5) { 2000 } else { 9000 }))
+}
+
 test "if all the gaps are alike, each drive gets the table for even ground" (seed: Int)
     with scenarios {
   var rng = random.new(seed)
   request = random_survey_request(edit rng)
   axles = random_axles(edit rng, is_even: true)
+  even = Request { ..request, layout: request.gap(axles[0], axles[1]) }
+  band = random_deadband(edit rng)
   with_tool(() => {
     write_file("rows.csv", survey_text(axles.reversed()))
-    expected =
-      run_command(Request { ..request, layout: request.gap(axles[0], axles[1]) }.arguments())
-    expect expected.exit_code == 0
-    for name in Set.of(axles.map(axle => axle.drive)) {
-      expect run_command("{request.survey_arguments()} --drive {name}") == expected
+    for option in ["", "--deadband {band}"] {
+      expected = run_command("{even.arguments()} {option}")
+      expect expected.exit_code == 0
+      for name in Set.of(axles.map(axle => axle.drive)) {
+        expect run_command("{request.survey_arguments()} --drive {name} {option}") == expected
+      }
+    }
+  })
+}
+
+// Checks a drive's table with a deadband against its table without one, and returns the first.
+fn checked_waits(
+  request: Request,
+  arguments: Str,
+  gaps: [rows.Layout],
+  band: rows.Hundredths,
+) -> List<List<Text>> {
+  (plain, spared) = (table_cells(arguments), table_cells("{arguments} --deadband {band}"))
+  expect spared.size == plain.size and spared[0] == plain[0]
+
+  var previous: rows.Hundredths? = none
+  for index in 1..plain.size {
+    position = sun.position(request.site, moment_named(plain[index][0]))
+    usual = read_command(plain[index][3], plain[index][4], plain[index][5])
+    printed = read_command(spared[index][3], spared[index][4], spared[index][5])
+    expect spared[index][..3] == plain[index][..3] and printed.mark == usual.mark
+    ray_model.check_waiting(gaps, position, usual, previous, band, printed.angle)
+
+    is_on_stop = printed.angle == request.stops.low or printed.angle == request.stops.high
+    expect printed == usual or printed.state.name == if is_on_stop { "pinned" } else { "free" }
+    expect printed.angle != usual.angle or printed == usual
+    previous = printed.angle
+  }
+
+  spared
+}
+
+test "on any even ground, a drive waits just when it's near enough and a traced ray is clear" (
+  seed: Int,
+) with scenarios {
+  var rng = random.new(seed)
+  day = days_after(time.Date { year: 2027, month: 1, day: 2 }, rng.below(365))
+  request = random_request(edit rng, "UTC", Zone.new_utc(), day)
+  band = random_deadband(edit rng)
+  with_tool(() => {
+    _ = checked_waits(request, request.arguments(), [request.layout], band)
+  })
+}
+
+test "so does each drive of a survey, and no row shades the next at their two angles" (seed: Int)
+    with scenarios {
+  var rng = random.new(seed)
+  request = random_survey_request(edit rng)
+  axles = random_axles(edit rng, is_even: false)
+  gaps = request.gaps(axles)
+  band = random_deadband(edit rng)
+  with_tool(() => {
+    write_file("rows.csv", survey_text(axles))
+    arguments = request.survey_arguments()
+    whole = table_cells("{arguments} --deadband {band}")
+    expect whole.map(line => line[..4].join(" "))
+      == table_cells(arguments).map(line => line[..4].join(" "))
+
+    var angles = Map<Text, List<F64>>()
+    for column in 4..whole[0].size {
+      name = whole[0][column]
+      own = gaps.filter(((left, right, _)) => left == name or right == name).map(gap => gap.2)
+      single = checked_waits(request, "{arguments} --drive {name}", own, band)
+      expect single[1..].map(line => line[3]) == whole[1..].map(line => line[column])
+      angles[name] = single[1..].map(line => line[3].to_float() else panic("that's an angle"))
+    }
+
+    for index, line in whole[1..] {
+      position = sun.position(request.site, moment_named(line[0]))
+      if position.elevation < 0 { continue }
+      for (left, right, gap) in gaps {
+        expect ray_model.overlap(gap, position, angles[left][index], angles[right][index])
+          < ray_model.tie
+      }
     }
   })
 }

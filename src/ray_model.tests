@@ -233,6 +233,24 @@ pub fn check_drive(drive: Drive, position: sun.Position, chosen: Command, stride
   }
 }
 
+// Checks an angle that was printed with a deadband, given the command that was printed without one.
+// `previous` is the angle on the line before, if there is one.
+pub fn check_waiting(
+  gaps: [Layout],
+  position: sun.Position,
+  usual: Command,
+  previous: Hundredths?,
+  deadband: Hundredths,
+  printed: Hundredths,
+) {
+  if previous is some(held) and usual.mark != :stowed and (usual.angle - held).abs() < deadband {
+    share = worst_share(gaps, position, F64(held))
+    expect (printed == held and share < tie) or (printed == usual.angle and share > -tie)
+  } else {
+    expect printed == usual.angle
+  }
+}
+
 // Returns the angle at which a panel points at the next axle, which is this much lower.
 pub fn ground_angle(layout: Layout, fall: F64) -> F64 {
   next_axle = right(layout) * layout.spacing - vec3(0.0, 0.0, fall)

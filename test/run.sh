@@ -26,6 +26,21 @@ awk '
   }
 ' year
 
+# With a deadband of 2 degrees, that year's angles stay within it, still with no shading, and the
+# motor starts less than a third as often.
+backtrack --from 2027-01-01 --to 2027-12-31 --step 1m --deadband 2 | paste year - | awk '
+  NR == 1 { next }
+  $7 != $1 || $11 != $5 || $12 == "shading" || ($10 - $4) ^ 2 > 1.995 ^ 2 {
+    print "wrong line: " $0
+    wrong = 1
+  }
+  { usual_starts += ($4 != usual); starts += ($10 != angle); usual = $4; angle = $10 }
+  END {
+    if (3 * starts >= usual_starts) { print starts " starts, against " usual_starts; wrong = 1 }
+    exit wrong
+  }
+'
+
 # Runs it on a full disk, with 10 seconds of CPU time, and expects it to report lost output.
 fails_on_full_disk() {
   code=0

@@ -15,13 +15,15 @@ awk 'BEGIN {
 }' > rows.csv
 
 # The whole table comes within a minute of CPU time. If it's cut off, it has too few lines.
-(ulimit -t 60; backtrack --survey rows.csv) | awk '
-  NF != 4 + 200 || (NR > 1 && ($3 < 0) != ($4 == "stowed")) { print "wrong line: " NR; wrong = 1 }
-  END {
-    if (NR != 1 + 365 * 24 * 12) { print "wrong number of lines: " NR; wrong = 1 }
-    exit wrong
-  }
-'
+for deadband in 0 5; do
+  (ulimit -t 60; backtrack --survey rows.csv --deadband "$deadband") | awk '
+    NF != 4 + 200 || (NR > 1 && ($3 < 0) != ($4 == "stowed")) { print "wrong line: " NR; wrong = 1 }
+    END {
+      if (NR != 1 + 365 * 24 * 12) { print "wrong number of lines: " NR; wrong = 1 }
+      exit wrong
+    }
+  '
+done
 
 mkdir folder
 for file in missing.csv folder; do
