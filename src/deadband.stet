@@ -1,5 +1,6 @@
 // Spares a drive's motor, by letting it wait where it is until a move is worth making.
-import ./drive { Command, Drive, Stops }
+import ./drive { Command, Drive, State, Stops }
+import ./optics
 import ./rows { Angle, Hundredths, Layout }
 import ./sun
 
@@ -13,8 +14,28 @@ pub fn on_even_ground(
   previous: Angle?,
   deadband: Deadband,
 ) -> Command {
-  usual = drive.command(layout, stops, position)
-  wait_or_move([layout], stops, position, usual, previous, deadband)
+  proved require is_within(stops, previous)
+  spec usual = drive.command(layout, stops, position)
+  spec is_shading = position.elevation >= 0 and optics.shades(layout, position, result.angle)
+  spec is_on_stop = result.angle == stops.low or result.angle == stops.high
+
+  claim follows_the_rule([layout], position, usual, previous, deadband, result)
+  claim stays_near(usual, deadband, result)
+  claim stops.low <= result.angle <= stops.high
+
+  // Waiting adds no shade: a row only shades when it's pinned where it would be without a deadband.
+  claim if is_shading { is_on_stop and result == usual }
+  claim (result.state == :shading) == is_shading
+  claim (result.state == :free) == not is_on_stop
+
+  wait_or_move(
+    [layout],
+    stops,
+    position,
+    drive.command(layout, stops, position),
+    previous,
+    deadband,
+  )
 }
 
 pub fn in_survey(
@@ -23,7 +44,47 @@ pub fn in_survey(
   previous: Angle?,
   deadband: Deadband,
 ) -> Command {
+  proved require is_within(motor.stops, previous)
+  spec usual = motor.command(position)
+  spec is_on_stop = result.angle == motor.stops.low or result.angle == motor.stops.high
+  spec are_alike = every gap in motor.gaps { identical(gap, motor.gaps[0]) }
+
+  claim follows_the_rule(motor.gaps, position, usual, previous, deadband, result)
+  claim stays_near(usual, deadband, result)
+  claim motor.stops.low <= result.angle <= motor.stops.high
+  claim if position.elevation >= 0 { is_clear(motor.gaps, position, result.angle) }
+  claim result.state == if is_on_stop { State.pinned } else { State.free }
+
+  // If its gaps are all alike, it waits and moves as it would on even ground.
+  claim if are_alike
+      and on_even_ground(motor.gaps[0], motor.stops, position, previous, deadband) returns even {
+    result == even
+  }
+
   wait_or_move(motor.gaps, motor.stops, position, motor.command(position), previous, deadband)
+}
+
+// Rows on two drives don't shade each other across their gap, whichever of them waits.
+pub proof fn neighbours_stay_clear(
+  left: Drive,
+  right: Drive,
+  gap: Layout,
+  position: sun.Position,
+  left_was: Angle?,
+  right_was: Angle?,
+  deadband: Deadband,
+) {
+  require left.has_gap(gap) and right.has_gap(gap) and position.elevation >= 0
+  require is_within(left.stops, left_was) and is_within(right.stops, right_was)
+  claim if in_survey(left, position, left_was, deadband) returns one
+      and in_survey(right, position, right_was, deadband) returns other {
+    not optics.shades_at_two_angles(gap, position, one.angle, other.angle)
+  }
+
+  if in_survey(left, position, left_was, deadband) returns one
+      and in_survey(right, position, right_was, deadband) returns other {
+    optics.clear_angles_can_be_mixed(gap, position, one.angle, other.angle)
+  }
 }
 
 fn wait_or_move(
@@ -34,13 +95,48 @@ fn wait_or_move(
   previous: Angle?,
   deadband: Deadband,
 ) -> Command {
+  proved require gaps.size > 0 and every gap in gaps { gap.is_parallel_to(gaps[0]) }
+  proved require (usual.mark == :stowed) == (position.elevation < 0)
+  claim follows_the_rule(gaps, position, usual, previous, deadband, result)
+  claim result == usual or result.state == stops.state_without_shade(result.angle)
+
   angle = previous else return usual
   if usual.mark == :stowed or (usual.angle - angle).abs() >= deadband { return usual }
 
-  // Waiting may cost light, but never shades a neighbour. No angle can unless true tracking would.
-  would_shade = usual.mark == :backtracking
-    and rows.cross_sections(gaps, position).any(section => section.shades(angle))
-  if would_shade { return usual }
+  // Waiting may cost light, but it mustn't shade a neighbour.
+  if rows.cross_sections(gaps, position).any(section => section.shades(angle)) { return usual }
 
   Command { angle, mark: usual.mark, state: stops.state_without_shade(angle) }
+}
+
+// By day, a drive keeps its angle if that's near enough and clear. Otherwise it does as usual.
+spec fn follows_the_rule(
+  gaps: [Layout],
+  position: sun.Position,
+  usual: Command,
+  previous: Angle?,
+  deadband: Deadband,
+  chosen: Command,
+) -> Bool {
+  if previous is some(angle)
+      and position.elevation >= 0
+      and angle - deadband < usual.angle < angle + deadband
+      and is_clear(gaps, position, angle) {
+    chosen.angle == angle and chosen.mark == usual.mark
+  } else {
+    chosen == usual
+  }
+}
+
+// A command is the usual one, or less than the deadband from it. So a deadband of 0 does nothing.
+spec fn stays_near(usual: Command, deadband: Deadband, chosen: Command) -> Bool {
+  chosen == usual or (chosen.angle - usual.angle).abs() < deadband
+}
+
+spec fn is_clear(gaps: [Layout], position: sun.Position, angle: Angle) -> Bool {
+  every gap in gaps { not optics.shades(gap, position, angle) }
+}
+
+pub spec fn is_within(stops: Stops, previous: Angle?) -> Bool {
+  if previous is some(angle) { stops.low <= angle <= stops.high }
 }

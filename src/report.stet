@@ -79,6 +79,9 @@ fn commands_for(
   previous: [Command],
   band: Deadband,
 ) -> List<Command> {
+  proved require subject.can_reach(previous)
+  claim subject.can_reach(result)
+
   claim if subject is :even_ground(layout, stops) {
     result == [deadband.on_even_ground(layout, stops, position, previous.first()?.angle, band)]
   }
@@ -102,6 +105,17 @@ fn commands_for(
       drives.size,
       index => deadband.in_survey(drives[index], position, previous.get(index)?.angle, band),
     )
+  }
+}
+
+// Whether each drive's command, if it has one, is within its stops.
+spec fn Subject.can_reach(self, commands: [Command]) -> Bool {
+  match self {
+    :even_ground(_, stops) => deadband.is_within(stops, commands.first()?.angle)
+    :one_drive(motor) => deadband.is_within(motor.stops, commands.first()?.angle)
+    :every_drive(drives) => every index, motor in drives {
+      deadband.is_within(motor.stops, commands.get(index)?.angle)
+    }
   }
 }
 
