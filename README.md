@@ -70,11 +70,30 @@ than two rows, or a gap that's no wider than a panel, or whose slope is outside 
 
 **Only neighbours count.** Shade from farther rows, or from hills, isn't modelled.
 
+## Sparing the motors
+With `--deadband DEGREES`, a drive makes fewer, larger moves, at the cost of a little light. Its
+*usual angle* is the one that it gets without the option.
+
+- It keeps its angle from the line before while its usual angle is less than the deadband away.
+  Otherwise it goes to its usual angle, so a difference of exactly the deadband moves it.
+- **It never waits where it would shade a neighbour,** even on a stop. It goes to its usual angle
+  then, however small the move. So it still moves on nearly every line as it backtracks in the
+  evening, when the shadows are growing.
+- It takes its usual angle on the first line and on every stowed line. Otherwise the waiting carries
+  on, over midnight and from the stowed angle at sunrise.
+- The marks don't change. `drive` is for the angle that's printed, so a drive that waits just short
+  of a stop is `free`.
+- With a survey, each drive waits or moves by itself, and `--drive` gives its column's angles.
+
+At 1-minute steps, the first site above starts its motor about 670 times on an average day. That
+falls to about 270 with `--deadband 1`, 200 with 2 and 150 with 5. Some 90 of each are the evening's
+backtracking.
+
 ## Options
-Give either `--survey`, or both `--spacing` and `--slope-across`. All the others but `--drive` are
-required. Angles are in degrees, and right and left are as you look along a row toward `--azimuth`.
-So with `--azimuth 180`, a positive angle faces the panels west, and positive slopes fall to the
-south and the west. These are pvlib's signs.
+Give either `--survey`, or both `--spacing` and `--slope-across`. All the others but `--drive` and
+`--deadband` are required. Angles are in degrees, and right and left are as you look along a row
+toward `--azimuth`. So with `--azimuth 180`, a positive angle faces the panels west, and positive
+slopes fall to the south and the west. These are pvlib's signs.
 
 | Option | Meaning |
 |-|-|
@@ -89,6 +108,7 @@ south and the west. These are pvlib's signs.
 | `--min-angle`, `--max-angle` | The stops, from -90 to 90, to two decimal places. Level is 0. |
 | `--from`, `--to` | The first and last local days, both included, in the years 0001 to 9998. |
 | `--step` | Whole seconds of elapsed time, such as `30s`, `5m` or `1h`. |
+| `--deadband` | How far a drive's usual angle has to be before it moves, as above. From 0 to 90, to two decimal places, and 0 if it's left out. |
 
 The sun's position allows for refraction in ordinary air. It's good to about 0.01° in this century
 and the last, and gets worse far from them. The angles leave no margin for that, or for errors in
@@ -98,7 +118,7 @@ the survey or the drive. To get one, add a little to `--width`.
 "Shades" and "true tracking" here mean the formulas in src/optics.stet. The program has its own
 code for both, which is proved to agree with them.
 
-Of each command on even ground:
+Of each command on even ground, without a deadband:
 - The angle is always within the stops.
 - A row only shades its neighbour when it's on the stop nearest to lying parallel to the ground,
   and it's flagged as shading just when it does. If the stops let it lie parallel, it never shades.
@@ -112,7 +132,7 @@ Of each command on even ground:
   degree: one more hundredth toward it would shade, and so would any angle that catches as much
   light as that one does.
 
-Of each drive in a survey that's accepted:
+Of each drive in a survey that's accepted, without a deadband:
 - Every row that was read has its drive, and a drive's gaps are just those beside its rows, from
   left to right. Working out each gap's spacing and slope is only tested.
 - The angle is always within the stops, and by day it shades in none of those gaps. Nor do two
@@ -123,9 +143,19 @@ Of each drive in a survey that's accepted:
   the ground of a gap that would shade if it were one hundredth of a degree nearer the goal.
 - If its gaps all have the same spacing and slope, its command is the one for that even ground.
 
+With any deadband, on even ground or in a survey:
+- A drive is at its usual angle, or less than the deadband from it, and within the stops. With a
+  deadband of 0, its angle, mark and flag are the usual ones.
+- By day, it keeps its angle from the line before if that's less than the deadband from its usual
+  angle and shades in none of its gaps. Otherwise, and on the first line, it takes its usual angle.
+- Its mark is the usual one, and its flag is for the angle that's printed.
+- On even ground, a row only shades at its usual angle, on a stop. In a survey none does by day,
+  whichever of two neighbours waits.
+- If a drive's gaps are all alike, it waits and moves as it would on that even ground.
+
 Of the table:
 - Unless an option, the zone or the survey is refused, it's printed once, for the site, zone, rows,
-  stops, drive, dates and step that were read, and nothing else goes to standard output.
+  stops, deadband, drive, dates and step that were read, and nothing else goes to standard output.
 - The first step is the moment that the local clocks first reach `--from`. The rest follow one
   `--step` apart, for as long as the clocks have never passed `--to`.
 - After the heading, one line is printed for each step, in order, and each step is at least a
@@ -134,6 +164,7 @@ Of the table:
   and then the angle, mark and flag of the command for that sun. For a whole survey, they're the
   sun, one mark for all the drives, and each drive's angle. There's no line break among or after
   them.
+- Each drive's command follows on from its own angle on the line before.
 
 ## What's only tested
 - That the formulas in src/optics.stet describe real shadows. The prover doesn't know what a cosine
@@ -149,11 +180,12 @@ Of the table:
 - The heading, the columns' widths, and the text of a line's time. Times are read back at every
   clock change in every zone up to 2040. The zones' rules come from the tz database, and are taken
   on trust.
-- That a year of 5-minute steps for 200 drives of two rows each takes under a minute. It takes some
-  seconds, and the time grows with the number of rows.
+- That a year of 5-minute steps for 200 drives of two rows each takes under a minute, with a
+  deadband or without. It takes some seconds, and the time grows with the number of rows.
 - That it stops promptly on a full disk, and its exit codes for a refusal and a closed pipe.
 - The whole program at once. Generated tables, in any zone and at any fixed offset, are read back,
-  and each line is checked against the rules above. So are the tables for generated surveys.
+  and each line is checked against the rules above. So are the tables for generated surveys, and
+  those with a deadband.
 - That the program ends and doesn't panic. The proofs are about the calls that return.
 
 ## What's checked as it runs
