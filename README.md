@@ -115,41 +115,46 @@ and the last, and gets worse far from them. The angles leave no margin for that,
 the survey or the drive. To get one, add a little to `--width`.
 
 ## What's proved
-"Shades" and "true tracking" here mean the formulas in src/optics.stet. The program has its own
-code for both, which is proved to agree with them.
+*True tracking* is facing the sun as squarely as the axle allows, whatever the stops. A row *shades*
+if the sun is up and its shadow reaches the next row, and otherwise it's *clear*. The proofs judge
+both by the formulas in src/optics.stet, with the sun where the line says it is.
+
+**An angle is only proved clear at the moment of its line.** A drive that holds it until the next
+line can shade in between, as it does while it backtracks in the evening. A shorter `--step` makes
+that shade smaller.
 
 Of each command on even ground, without a deadband:
 - The angle is always within the stops.
-- A row only shades its neighbour when it's on the stop nearest to lying parallel to the ground,
-  and it's flagged as shading just when it does. If the stops let it lie parallel, it never shades.
+- If the stops let a row lie parallel to the ground, it never shades. Otherwise it only shades on
+  the stop that's nearest to parallel. The `drive` column says `shading` just when it does.
 - A step is stowed just when the sun's elevation is below 0. Otherwise it's backtracking just when
   true tracking would shade.
 - A stowed row is as near to level as the stops allow.
-- By day, a row's goal is the true tracking angle, as rounded, or if that's out of reach, the stop
-  that's nearer to it by either way round. The row is at its goal whenever that's clear. Otherwise
-  it only backs away toward lying parallel to the ground, and never past that.
-- A row that has backed away from its goal, and is clear, gives up no more than a hundredth of a
-  degree: one more hundredth toward it would shade, and so would any angle that catches as much
-  light as that one does.
+- By day, a row's *goal* is true tracking, to the nearest hundredth of a degree. If that's out of
+  reach, it's the stop that's nearer the sun. The row is at its goal whenever that's clear.
+  Otherwise it backs away toward lying parallel to the ground, and never past that.
+- A row that backs away until it's clear goes no further than it has to. The angle that's a
+  hundredth of a degree nearer its goal would shade, and so would any other that's as well lit.
 
 Of each drive in a survey that's accepted, without a deadband:
 - Every row that was read has its drive, and a drive's gaps are just those beside its rows, from
   left to right. Working out each gap's spacing and slope is only tested.
-- The angle is always within the stops, and by day it shades in none of those gaps. Nor do two
-  neighbours shade each other when their drives' angles differ.
+- The angle is always within the stops, and it shades in none of those gaps. That holds even when
+  the table gives two neighbours different angles.
 - It's stowed as on even ground. Otherwise it's backtracking just when true tracking would shade in
   one of its gaps.
-- It's at its goal, as above, whenever that suits all its gaps. Otherwise it has backed away toward
-  the ground of a gap that would shade if it were one hundredth of a degree nearer the goal.
+- It's at its goal, as above, whenever that's clear in all its gaps. Otherwise it has backed away
+  toward the slope of one of them, where it would shade if it were a hundredth of a degree nearer
+  the goal. For this, each gap is judged as if both its rows were at this drive's angle.
 - If its gaps all have the same spacing and slope, its command is the one for that even ground.
 
 With any deadband, on even ground or in a survey:
 - A drive is at its usual angle, or less than the deadband from it, and within the stops. With a
-  deadband of 0, its angle, mark and flag are the usual ones.
+  deadband of 0, its angle, mark and `drive` column are the usual ones.
 - By day, it keeps its angle from the line before if that's less than the deadband from its usual
   angle and shades in none of its gaps. Otherwise, and on the first line, it takes its usual angle.
-- Its mark is the usual one, and its flag is for the angle that's printed.
-- On even ground, a row only shades at its usual angle, on a stop. In a survey none does by day,
+- Its mark is the usual one, and its `drive` column is for the angle that's printed.
+- On even ground, a row only shades at its usual angle, on a stop. In a survey none does,
   whichever of two neighbours waits.
 - If a drive's gaps are all alike, it waits and moves as it would on that even ground.
 
@@ -159,11 +164,11 @@ Of the table:
 - The first step is the moment that the local clocks first reach `--from`. The rest follow one
   `--step` apart, for as long as the clocks have never passed `--to`.
 - After the heading, one line is printed for each step, in order, and each step is at least a
-  second later than the one before. It only stops short if output is lost, and then exits with 101.
-- After its time, a line's columns are the sun's azimuth and elevation as worked out for that step,
-  and then the angle, mark and flag of the command for that sun. For a whole survey, they're the
-  sun, one mark for all the drives, and each drive's angle. There's no line break among or after
-  them.
+  second later than the one before. It only stops short if output is lost, and then exits with 101,
+  unless a closed pipe has already ended it with 141.
+- After its time, a line has the sun's azimuth and elevation as worked out for that step, and then
+  the angle, mark and `drive` column for that sun. For a whole survey, it has the sun, one mark for
+  all the drives, and each drive's angle. No line break splits these columns.
 - Each drive's command follows on from its own angle on the line before.
 
 ## What's only tested
@@ -177,9 +182,9 @@ Of the table:
 - Turning the command line's text into options and a zone, and refusing wrong ones.
 - Reading a survey's text, working out a gap's spacing and slope, which surveys are refused, and
   that the drives are in the file's order.
-- The heading, the columns' widths, and the text of a line's time. Times are read back at every
-  clock change in every zone up to 2040. The zones' rules come from the tz database, and are taken
-  on trust.
+- The heading, including that each drive's name is above its own angles, and the columns' widths.
+- The text of a line's time. Times are read back at every clock change in every zone up to 2040. The
+  zones' rules come from the tz database, and are taken on trust.
 - That a year of 5-minute steps for 200 drives of two rows each takes under a minute, with a
   deadband or without. It takes some seconds, and the time grows with the number of rows.
 - That it stops promptly on a full disk, and its exit codes for a refusal and a closed pipe.
