@@ -42,3 +42,46 @@ on 2027-06-21, unless it says otherwise.
    sun. With `--spacing 2.3 --slope-across 0 --min-angle 20 --max-angle 80`, the 14:30 line is
    `20.00 backtracking shading`, and 32 would be clear. It takes stops that keep the row from lying
    parallel to the ground, and the line does say `shading`. The owner has settled this too.
+
+## 2027-01-07, of 7f6a9ee
+**No bug was found.** This review looked where the one above didn't.
+
+### What was tried
+- The sun on 700,000 lines from 1900 to 2099, against the larger terms of VSOP87, with the same
+  formula for refraction. It was within 0.0101°, and so were the 24,000 suns near the horizon. Where
+  the two disagreed about stowing, the sun was within 0.004° of the horizon.
+- 1,500 random surveys, each described from the other end of the rows, in a unit 1,000 times smaller
+  with another zero, and with its lines shuffled. Without a deadband, each was also run a day at a
+  time, with a longer step, and in another zone. No angle changed, but for its sign when mirrored.
+- Every hour of 2027, 2041 and 2100 in 598 zones, against Go's tz database 2025c. The offsets
+  differed only in Canada, Morocco, Western Sahara, Cuba and Moldova. The program's 2026f is newer,
+  and there was no second copy of it to check against.
+- A reader that stalls for 150 s, a non-blocking pipe, a survey that pauses for 140 s in a pipe, and
+  one that's replaced during the run. Each gave the whole table. A signal or a limit on the file's
+  size never ended in exit code 0.
+- Other ways to write a step, zone, date or number. Surveys with map coordinates, exponents, bare
+  CRs, trailing commas, padding of NULs, or drives named like the headings. Each was read as
+  written, or refused with a reason.
+- A day of hourly steps for one drive of 200,000 rows took 0.3 s. A year of 1-second steps took
+  51 s, in the same 14 MB as a month.
+
+### For the owner to decide
+These keep to README.md and NOTES.md too. Each is on README.md's first site, or on its survey.
+
+1. **A survey that's cut short can give wrong angles, with no warning.** Drop `.90` and the line
+   break from the end of README.md's survey. At 18:00 on 2027-03-20, B gets 26.60 and not 10.23,
+   which shades 37% of its real neighbour. The ticket allows a missing final line break, so the
+   program can't tell. Should it warn of one?
+2. **The deadband doesn't spare the motor at dawn either, while the sun is behind the slope.** With
+   `--step 1m --deadband 5` on 2027-06-21, the drive goes to -16.75 at 05:35, and then moves on every
+   line until 06:09, though the ground hides the sun. That's 28 of an average day's 154 starts, and
+   53 of 149 with `--slope-across 10`. README.md and NOTES.md only name the evening. It follows from
+   the settled rule that such a sun lights the rows.
+3. **Adding to `--width` gives almost no margin when the sun grazes the slope.** Say that the next
+   row is 2 cm lower than the options put it. At 06:15 on 2027-06-21 it's 18% shaded, and still 11%
+   with `--width 2.4`. At 06:10 it's 97% with either. The wider panel clears it from 06:25. There's
+   little light to lose at those times, but README.md offers this margin with no such limit.
+4. **Rounding a gap's slope lets a surveyed row shade a little.** By the survey's own heights, a row
+   is over 1% shaded on 925 of 2027's 266,000 daytime minutes. The worst is 98%, at 07:22 on
+   2027-12-21, with the panels edge on to the sun. The ticket asks for this rounding, and it moves a
+   shadow by under a millimetre, so this matters least.
