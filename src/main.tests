@@ -626,6 +626,125 @@ test "one drive waits as it does in its column" with scenarios {
   })
 }
 
+// Returns a table's first line, and each one on which a motor starts.
+fn moves(run: CommandResult) -> List<Text> {
+  expect run.exit_code == 0 and run.stderr == ""
+
+  var found = List<Text>(), previous = List<F64>()
+  for line in run.stdout.lines()[1..] {
+    angles = line.words().list()[3..].filter_map(word => word.to_float())
+    if angles != previous { found.push(line) }
+    previous = angles
+  }
+
+  found
+}
+
+test "a move that shade forces is large enough to let the motor rest" with scenarios {
+  with_tool(() => {
+    starts = moves(run_command("{golden} --step 1m --deadband 5"))[1..]
+    evening = starts.filter(line => line >= "2027-06-21T18:48")
+    expect evening[0].starts_with("2027-06-21T18:48") and evening[0].contains(" 52.14 ")
+    expect evening[1].starts_with("2027-06-21T18:53")
+    expect starts.size == 51
+  })
+}
+
+test "such a move ends where the row lies parallel to the ground" with scenarios {
+  expected = """
+    2027-06-21T00:00:00-06:00      344.169        -25.166    0.00  stowed        free
+    2027-06-21T06:15:00-06:00       64.589          6.396    5.00  backtracking  free
+    2027-06-21T07:00:00-06:00       71.203         14.336   -9.90  backtracking  free
+    2027-06-21T07:45:00-06:00       77.632         22.639  -27.12  backtracking  free
+    2027-06-21T08:15:00-06:00       81.944         28.304  -54.89  backtracking  free
+    2027-06-21T10:00:00-06:00       99.035         48.397  -41.13  tracking      free
+    2027-06-21T11:00:00-06:00      113.039         59.474  -28.31  tracking      free
+    2027-06-21T12:00:00-06:00      136.321         69.021  -14.70  tracking      free
+    2027-06-21T13:00:00-06:00      177.907         73.693   -0.61  tracking      free
+    2027-06-21T14:00:00-06:00      220.927         69.684   13.51  tracking      free
+    2027-06-21T15:00:00-06:00      245.455         60.375   27.17  tracking      free
+    2027-06-21T16:00:00-06:00      259.958         49.368   40.07  tracking      free
+    2027-06-21T17:00:00-06:00      270.495         37.895   52.13  tracking      free
+    2027-06-21T19:00:00-06:00      288.059         15.266   33.64  backtracking  free
+    2027-06-21T19:30:00-06:00      292.415          9.888   18.23  backtracking  free
+    2027-06-21T20:15:00-06:00      299.229          2.294    5.00  backtracking  free
+    2027-06-21T20:45:00-06:00      304.050         -2.896    0.00  stowed        free
+    """
+  with_tool(() => {
+    expect moves(run_command("{golden} --step 15m --deadband 12")).join("\n") == expected
+  })
+}
+
+test "or at a stop that comes first" with scenarios {
+  expected = """
+    2027-06-21T00:00:00-06:00      344.169        -25.166   15.00  stowed        pinned
+    2027-06-21T15:20:00-06:00      250.988         56.806   31.56  tracking      free
+    2027-06-21T16:40:00-06:00      267.235         41.735   48.20  tracking      free
+    2027-06-21T19:00:00-06:00      288.059         15.266   30.64  backtracking  free
+    2027-06-21T19:40:00-06:00      293.894          8.139   15.00  backtracking  pinned
+    """
+  with_tool(() => {
+    expect moves(run_command("{golden} --min-angle 15 --step 20m --deadband 15")).join("\n")
+      == expected
+  })
+}
+
+test "in a survey, it ends at the first slope of the drive's own gaps" with scenarios {
+  expected = """
+    2027-03-20T00:00:00-06:00      334.213        -47.536  stowed          0.00    0.00    0.00    0.00
+    2027-03-20T07:20:00-06:00       91.972          2.455  backtracking    1.56    1.56    0.00    0.00
+    2027-03-20T07:40:00-06:00       95.183          6.165  backtracking    1.56    4.67    4.67    0.00
+    2027-03-20T08:00:00-06:00       98.441          9.939  backtracking    1.56    4.67    4.67  -16.44
+    2027-03-20T08:20:00-06:00      101.775         13.704  backtracking  -19.30  -10.63  -10.63  -16.44
+    2027-03-20T08:40:00-06:00      105.218         17.432  backtracking  -19.30  -10.63  -10.63  -36.12
+    2027-03-20T09:00:00-06:00      108.805         21.103  backtracking  -41.93  -28.36  -28.36  -60.00
+    2027-03-20T09:20:00-06:00      112.572         24.698  backtracking  -60.00  -46.22  -46.22  -60.00
+    2027-03-20T10:40:00-06:00      130.308         37.829  tracking      -43.68  -46.22  -46.22  -43.68
+    2027-03-20T11:40:00-06:00      147.677         45.432  tracking      -27.12  -27.12  -27.12  -27.12
+    2027-03-20T12:40:00-06:00      169.071         49.727  tracking       -8.88   -8.88   -8.88   -8.88
+    2027-03-20T13:40:00-06:00      192.337         49.601  tracking       10.03   10.03   10.03   10.03
+    2027-03-20T14:40:00-06:00      213.540         45.092  tracking       28.17   28.17   28.17   28.17
+    2027-03-20T15:40:00-06:00      230.690         37.353  tracking       44.59   44.59   44.59   44.59
+    2027-03-20T17:00:00-06:00      248.236         24.132  backtracking   60.00   60.00   60.00   23.83
+    2027-03-20T17:40:00-06:00      255.541         16.849  backtracking   38.28   38.28   38.12    2.08
+    2027-03-20T18:00:00-06:00      258.970         13.118  backtracking   12.51   12.51   11.61    2.08
+    2027-03-20T18:40:00-06:00      265.551          5.589  backtracking   12.51   12.51    4.67   -3.85
+    2027-03-20T19:00:00-06:00      268.765          1.911  backtracking    1.56    4.67    0.49   -3.85
+    2027-03-20T19:20:00-06:00      271.968         -2.241  stowed          0.00    0.00    0.00    0.00
+    """
+  with_tool(() => {
+    expect moves(run_survey(linked, "--step 20m --deadband 15")).join("\n") == expected
+  })
+}
+
+test "a drive of two rows goes from one of its slopes to the next" with scenarios {
+  expected = """
+    2027-06-21T00:00:00-06:00      344.169        -25.166    0.00  stowed        free
+    2027-06-21T06:20:00-06:00       65.340          7.253  -10.50  backtracking  free
+    2027-06-21T07:00:00-06:00       71.203         14.336  -25.07  backtracking  free
+    2027-06-21T07:40:00-06:00       76.919         21.704  -51.67  backtracking  free
+    2027-06-21T10:00:00-06:00       99.035         48.397  -41.13  tracking      free
+    2027-06-21T11:00:00-06:00      113.039         59.474  -28.31  tracking      free
+    2027-06-21T12:00:00-06:00      136.321         69.021  -14.70  tracking      free
+    2027-06-21T13:00:00-06:00      177.907         73.693   -0.61  tracking      free
+    2027-06-21T14:00:00-06:00      220.927         69.684   13.51  tracking      free
+    2027-06-21T15:00:00-06:00      245.455         60.375   27.17  tracking      free
+    2027-06-21T16:00:00-06:00      259.958         49.368   40.07  tracking      free
+    2027-06-21T17:00:00-06:00      270.495         37.895   52.13  tracking      free
+    2027-06-21T18:00:00-06:00      279.484         26.431   39.17  backtracking  free
+    2027-06-21T18:20:00-06:00      282.349         22.663   27.39  backtracking  free
+    2027-06-21T18:40:00-06:00      285.200         18.938    9.41  backtracking  free
+    2027-06-21T19:20:00-06:00      290.951         11.661    0.49  backtracking  free
+    2027-06-21T20:00:00-06:00      296.910          4.730   -3.85  backtracking  free
+    2027-06-21T20:20:00-06:00      300.015          1.523    2.27  backtracking  free
+    2027-06-21T20:40:00-06:00      303.228         -2.096    0.00  stowed        free
+    """
+  changes = "--from 2027-06-21 --to 2027-06-21 --step 20m --drive B --deadband 10"
+  with_tool(() => {
+    expect moves(run_survey(linked, changes)).join("\n") == expected
+  })
+}
+
 // A row of a generated survey, in whole centimetres.
 data Axle { drive: Text, position: Int, height: Int }
 
