@@ -21,6 +21,7 @@ pub fn on_even_ground(
 
   claim follows_the_rule([layout], position, usual, previous, deadband, result)
   claim stays_near(usual, deadband, result)
+  claim spares_the_motor([layout], stops, position, previous, deadband, result.angle)
   claim stops.low <= result.angle <= stops.high
 
   // Waiting adds no shade: a row only shades when it's pinned where it would be without a deadband.
@@ -51,6 +52,7 @@ pub fn in_survey(
 
   claim follows_the_rule(motor.gaps, position, usual, previous, deadband, result)
   claim stays_near(usual, deadband, result)
+  claim spares_the_motor(motor.gaps, motor.stops, position, previous, deadband, result.angle)
   claim motor.stops.low <= result.angle <= motor.stops.high
   claim if position.elevation >= 0 { is_clear(motor.gaps, position, result.angle) }
   claim result.state == if is_on_stop { State.pinned } else { State.free }
@@ -131,6 +133,27 @@ spec fn follows_the_rule(
 // A command is the usual one, or less than the deadband from it. So a deadband of 0 does nothing.
 spec fn stays_near(usual: Command, deadband: Deadband, chosen: Command) -> Bool {
   chosen == usual or (chosen.angle - usual.angle).abs() < deadband
+}
+
+// By day, no move is smaller than the deadband, unless it ends at a stop or parallel to the ground,
+// or there's shade less than the deadband further on.
+spec fn spares_the_motor(
+  gaps: [Layout],
+  stops: Stops,
+  position: sun.Position,
+  previous: Angle?,
+  deadband: Deadband,
+  angle: Angle,
+) -> Bool {
+  if previous is some(start) and position.elevation >= 0 and 0 < (angle - start).abs() < deadband {
+    angle == stops.low
+      or angle == stops.high
+      or (any gap in gaps { angle == gap.slope_across })
+      or any further: Angle {
+        (start < angle < further < angle + deadband or angle - deadband < further < angle < start)
+          and not is_clear(gaps, position, further)
+      }
+  }
 }
 
 spec fn is_clear(gaps: [Layout], position: sun.Position, angle: Angle) -> Bool {

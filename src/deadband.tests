@@ -1,3 +1,6 @@
+import random
+import ./ray_model
+
 const flat = Layout { azimuth: 180.0, slope_along: 0.0, slope_across: 0, spacing: 4.0, width: 2.0 }
 const wide_stops = Stops { low: -60, high: 60 }
 
@@ -55,4 +58,20 @@ test "a surveyed drive only waits if that suits all its gaps" {
   tight = Drive { ..loose, gaps: [wide, flat, falling] }
   expect summary(in_survey(loose, west(14), 20, 30)) == "20.00 backtracking free"
   expect summary(in_survey(tight, west(14), 20, 30)) == "14.93 backtracking free"
+}
+
+test "from any angle near its usual one, a drive does as traced rays say it should" (seed: Int) {
+  var rng = random.new(seed)
+  motor = ray_model.random_drive(edit rng)
+  Drive { gaps, stops, .. } = motor
+  for _ in 0..20 {
+    position = ray_model.random_daytime_sun(edit rng)
+    usual = motor.command(position)
+    band = rng.between(0, if rng.chance(0.5) { 500 } else { 9000 })
+    deadband = Hundredths.units(band)
+    near = usual.angle + Hundredths.units(rng.between(-band, band))
+    previous = near.clamp(stops.low, stops.high)
+    chosen = in_survey(motor, position, previous, deadband)
+    ray_model.check_waiting(gaps, stops, position, usual, previous, deadband, chosen.angle)
+  }
 }

@@ -898,7 +898,7 @@ fn checked_waits(
     usual = read_command(plain[index][3], plain[index][4], plain[index][5])
     printed = read_command(spared[index][3], spared[index][4], spared[index][5])
     expect spared[index][..3] == plain[index][..3] and printed.mark == usual.mark
-    ray_model.check_waiting(gaps, position, usual, previous, band, printed.angle)
+    ray_model.check_waiting(gaps, request.stops, position, usual, previous, band, printed.angle)
 
     is_on_stop = printed.angle == request.stops.low or printed.angle == request.stops.high
     expect printed == usual or printed.state.name == if is_on_stop { "pinned" } else { "free" }
@@ -909,7 +909,7 @@ fn checked_waits(
   spared
 }
 
-test "on any even ground, a drive waits just when it's near enough and a traced ray is clear" (
+test "on any even ground, a drive waits, moves or carries on as traced rays say it should" (
   seed: Int,
 ) with scenarios {
   var rng = random.new(seed)

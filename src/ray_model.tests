@@ -237,6 +237,7 @@ pub fn check_drive(drive: Drive, position: sun.Position, chosen: Command, stride
 // `previous` is the angle on the line before, if there is one.
 pub fn check_waiting(
   gaps: [Layout],
+  stops: Stops,
   position: sun.Position,
   usual: Command,
   previous: Hundredths?,
@@ -244,11 +245,42 @@ pub fn check_waiting(
   printed: Hundredths,
 ) {
   if previous is some(held) and usual.mark != :stowed and (usual.angle - held).abs() < deadband {
+    if held == usual.angle {
+      expect printed == held
+      return
+    }
+
     share = worst_share(gaps, position, F64(held))
-    expect (printed == held and share < tie) or (printed == usual.angle and share > -tie)
+    if printed == held {
+      expect share < tie
+      return
+    }
+
+    expect share > -tie
+    end = walk_on(gaps, stops, usual.angle, if held < usual.angle { 0.01 } else { -0.01 }, deadband)
+    end_share = worst_share(gaps, position, F64(end))
+    expect (printed == end and end_share < tie) or (printed == usual.angle and end_share > -tie)
   } else {
     expect printed == usual.angle
   }
+}
+
+// Turns a drive on from its usual angle, a hundredth at a time, and returns where it has to end.
+fn walk_on(
+  gaps: [Layout],
+  stops: Stops,
+  usual: Hundredths,
+  step: Hundredths,
+  deadband: Hundredths,
+) -> Hundredths {
+  var angle = usual
+  while (angle + step - usual).abs() < deadband
+      and stops.low <= angle + step <= stops.high
+      and not gaps.any(gap => gap.slope_across == angle) {
+    angle += step
+  }
+
+  angle
 }
 
 // Returns the angle at which a panel points at the next axle, which is this much lower.
