@@ -1,22 +1,14 @@
 # Notes
 
-## Open questions about the spec
-- **May a drive wait where it would shade?** The deadband's ticket has a drive wait whenever its
-  usual angle is near enough. It accepts lost light, but says nothing of shade, which rule 2
-  forbids. So here a drive that would shade by waiting goes to its usual angle, however small the
-  move. While it backtracks in the evening, that's on nearly every line.
-- **Not even on a stop?** Rule 2 lets a pinned drive shade. Here that means one that the stop keeps
-  from getting clear, and not one that's only waiting there. Rule 7 needs this too, since a surveyed
-  drive never shades.
-
 ## Rules that must always hold
 1. No drive is ever told to go past a stop.
 2. No row shades its neighbour, unless the drive is pinned against a stop. With a survey none ever
-   does, even when the two stand at different angles.
-3. No light is thrown away, except by waiting within the deadband. At their usual angle, panels face
-   the sun when they can, and backtrack only as far as needed. With a survey, that angle isn't a
-   hundredth of a degree further back than the drive's gaps need. Each gap is judged with both rows
-   at the drive's angle, so it doesn't borrow room that a neighbour leaves.
+   does, even when the two stand at different angles. A deadband never adds shade: a drive never
+   waits where it would shade, not even on a stop.
+3. No light is thrown away, except by waiting or carrying on within the deadband. At their usual
+   angle, panels face the sun when they can, and backtrack only as far as needed. With a survey,
+   that angle isn't a hundredth of a degree further back than the drive's gaps need. Each gap is
+   judged with both rows at the drive's angle, so it doesn't borrow room that a neighbour leaves.
 4. Each step from the start to the end has exactly one line, and each line is later than the last.
 5. A line says stowed just when the sun is below the horizon. Otherwise it says backtracking just
    when true tracking would have shaded the neighbour. With a survey, that's in any gap of the
@@ -28,9 +20,8 @@
    one that it gets without `--deadband`, so a deadband of 0 changes nothing.
 
 ## Other rules
-- On the first line, and on stowed lines, a drive takes its usual angle. On any other, it keeps its
-  angle from the line before just when that's less than the deadband from its usual angle, and
-  shades in none of its gaps. Each drive decides by itself, and `drive` is for the printed angle.
+- A drive that carries on past its usual angle is only judged for shade where it ends, and not on
+  the way. If it would shade there, it takes its usual angle, and tries none in between.
 - The rules below on where a row turns to are about its usual angle.
 - The slope across is measured square to the axle, as pvlib's `cross_axis_tilt` is, and to a
   hundredth of a degree. So a drive can be told to lie exactly parallel to the ground.

@@ -76,18 +76,22 @@ With `--deadband DEGREES`, a drive makes fewer, larger moves, at the cost of a l
 
 - It keeps its angle from the line before while its usual angle is less than the deadband away.
   Otherwise it goes to its usual angle, so a difference of exactly the deadband moves it.
-- **It never waits where it would shade a neighbour,** even on a stop. It goes to its usual angle
-  then, however small the move. So it still moves on nearly every line as it backtracks in the
-  evening, when the shadows are growing.
-- It takes its usual angle on the first line and on every stowed line. Otherwise the waiting carries
-  on, over midnight and from the stowed angle at sunrise.
+  A drive that's already at its usual angle stays there.
+- **It never waits where it would shade a neighbour,** even on a stop. If that's its only reason to
+  move, it goes to its usual angle and *carries on* in the same direction, until it's the deadband
+  less 0.01° past it. That leaves it room to wait while the shadows grow.
+  - It ends sooner at a stop, or where it lies parallel to the ground. With a survey, that's the
+    first slope of any of its gaps that it meets, counting from its usual angle. If its usual angle
+    is on such a slope or that stop, it goes no further.
+  - If it would shade at the angle where it ends, it takes its usual angle instead.
+- It takes its usual angle on the first line and on every stowed line. Otherwise the waiting goes on,
+  over midnight and from the stowed angle at sunrise.
 - The marks don't change. `drive` is for the angle that's printed, so a drive that waits just short
   of a stop is `free`.
 - With a survey, each drive waits or moves by itself, and `--drive` gives its column's angles.
 
 At 1-minute steps, the first site above starts its motor about 670 times on an average day. That
-falls to about 270 with `--deadband 1`, 200 with 2 and 150 with 5. Some 90 of each are the evening's
-backtracking.
+falls to about 200 with `--deadband 1`, 110 with 2 and 50 with 5.
 
 ## Options
 Give either `--survey`, or both `--spacing` and `--slope-across`. All the others but `--drive` and
@@ -151,11 +155,15 @@ Of each drive in a survey that's accepted, without a deadband:
 With any deadband, on even ground or in a survey:
 - A drive is at its usual angle, or less than the deadband from it, and within the stops. With a
   deadband of 0, its angle, mark and `drive` column are the usual ones.
-- By day, it keeps its angle from the line before if that's less than the deadband from its usual
-  angle and shades in none of its gaps. Otherwise, and on the first line, it takes its usual angle.
+- By day, it keeps its angle from the line before if that's its usual angle, or is less than the
+  deadband from it and shades in none of its gaps. If it's that near but would shade, it carries on
+  to the end that "Sparing the motors" gives, so long as that's clear. Otherwise, and on the first
+  line, it takes its usual angle.
+- By day, no move is smaller than the deadband, unless it ends at a stop or on the slope of one of
+  its gaps, or the drive would shade at an angle that's less than the deadband further on.
 - Its mark is the usual one, and its `drive` column is for the angle that's printed.
 - On even ground, a row only shades at its usual angle, on a stop. In a survey none does,
-  whichever of two neighbours waits.
+  whichever of two neighbours waits or carries on.
 - If a drive's gaps are all alike, it waits and moves as it would on that even ground.
 
 Of the table:
@@ -185,6 +193,8 @@ Of the table:
 - The heading, including that each drive's name is above its own angles, and the columns' widths.
 - The text of a line's time. Times are read back at every clock change in every zone up to 2040. The
   zones' rules come from the tz database, and are taken on trust.
+- How often the motor starts. For the first site above, that's 51 times on 2027-06-21 with
+  `--deadband 5`, and over a year, less than a fifth as often with `--deadband 2` as without.
 - That a year of 5-minute steps for 200 drives of two rows each takes under a minute, with a
   deadband or without. It takes some seconds, and the time grows with the number of rows.
 - That it stops promptly on a full disk, and its exit codes for a refusal and a closed pipe.

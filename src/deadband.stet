@@ -19,7 +19,7 @@ pub fn on_even_ground(
   spec is_shading = position.elevation >= 0 and optics.shades(layout, position, result.angle)
   spec is_on_stop = result.angle == stops.low or result.angle == stops.high
 
-  claim follows_the_rule([layout], position, usual, previous, deadband, result)
+  claim follows_the_rule([layout], stops, position, usual, previous, deadband, result)
   claim stays_near(usual, deadband, result)
   claim spares_the_motor([layout], stops, position, previous, deadband, result.angle)
   claim stops.low <= result.angle <= stops.high
@@ -50,7 +50,7 @@ pub fn in_survey(
   spec is_on_stop = result.angle == motor.stops.low or result.angle == motor.stops.high
   spec are_alike = every gap in motor.gaps { identical(gap, motor.gaps[0]) }
 
-  claim follows_the_rule(motor.gaps, position, usual, previous, deadband, result)
+  claim follows_the_rule(motor.gaps, motor.stops, position, usual, previous, deadband, result)
   claim stays_near(usual, deadband, result)
   claim spares_the_motor(motor.gaps, motor.stops, position, previous, deadband, result.angle)
   claim motor.stops.low <= result.angle <= motor.stops.high
@@ -66,7 +66,7 @@ pub fn in_survey(
   wait_or_move(motor.gaps, motor.stops, position, motor.command(position), previous, deadband)
 }
 
-// Rows on two drives don't shade each other across their gap, whichever of them waits.
+// Rows on two drives don't shade each other across their gap, whichever waits or carries on.
 pub proof fn neighbours_stay_clear(
   left: Drive,
   right: Drive,
@@ -99,35 +99,93 @@ fn wait_or_move(
 ) -> Command {
   proved require gaps.size > 0 and every gap in gaps { gap.is_parallel_to(gaps[0]) }
   proved require (usual.mark == :stowed) == (position.elevation < 0)
-  claim follows_the_rule(gaps, position, usual, previous, deadband, result)
+  proved require is_within(stops, previous) and is_within(stops, usual.angle)
+  claim follows_the_rule(gaps, stops, position, usual, previous, deadband, result)
   claim result == usual or result.state == stops.state_without_shade(result.angle)
 
-  angle = previous else return usual
-  if usual.mark == :stowed or (usual.angle - angle).abs() >= deadband { return usual }
+  start = previous else return usual
+  distance = (usual.angle - start).abs()
+  if usual.mark == :stowed or distance == 0 or distance >= deadband { return usual }
 
-  // Waiting may cost light, but it mustn't shade a neighbour.
-  if rows.cross_sections(gaps, position).any(section => section.shades(angle)) { return usual }
+  // Waiting may cost light, but it mustn't shade a neighbour. The usual angle may be at the very
+  // edge of shade, so a drive that can't wait goes past it, or it would soon have to move again.
+  sections = rows.cross_sections(gaps, position)
+  var angle = start
+  if sections.any(section => section.shades(angle)) {
+    angle = carry_on(gaps, stops, start, usual.angle, deadband)
+    if sections.any(section => section.shades(angle)) { return usual }
+  }
 
   Command { angle, mark: usual.mark, state: stops.state_without_shade(angle) }
 }
 
-// By day, a drive keeps its angle if that's near enough and clear. Otherwise it does as usual.
+// Returns where a move from `start` ends, if it goes on past the usual angle.
+fn carry_on(gaps: [Layout], stops: Stops, start: Angle, usual: Angle, deadband: Deadband) -> Angle {
+  proved require start != usual and stops.low <= usual <= stops.high and deadband > 0
+  claim is_end_of_move(gaps, stops, start, usual, deadband, result)
+
+  reach = deadband - 0.01
+  var end: Angle = if start < usual {
+    min(usual + reach, stops.high)
+  } else {
+    max(usual - reach, stops.low)
+  }
+
+  for gap in gaps {
+    if min(usual, end) <= gap.slope_across <= max(usual, end) { end = gap.slope_across }
+  }
+
+  end
+}
+
+// By day, a drive that's near its usual angle waits if that's clear. If it isn't, the drive carries
+// on past its usual angle, so long as it ends up clear. Otherwise it does as usual.
 spec fn follows_the_rule(
   gaps: [Layout],
+  stops: Stops,
   position: sun.Position,
   usual: Command,
   previous: Angle?,
   deadband: Deadband,
   chosen: Command,
 ) -> Bool {
-  if previous is some(angle)
-      and position.elevation >= 0
-      and angle - deadband < usual.angle < angle + deadband
-      and is_clear(gaps, position, angle) {
-    chosen.angle == angle and chosen.mark == usual.mark
-  } else {
-    chosen == usual
+  start = previous else return chosen == usual
+  is_near = start - deadband < usual.angle < start + deadband
+  if position.elevation < 0 or start == usual.angle or not is_near { return chosen == usual }
+  if is_clear(gaps, position, start) { return chosen.angle == start and chosen.mark == usual.mark }
+
+  any end: Angle {
+    is_end_of_move(gaps, stops, start, usual.angle, deadband, end)
+      and if is_clear(gaps, position, end) {
+        chosen.angle == end and chosen.mark == usual.mark
+      } else {
+        chosen == usual
+      }
   }
+}
+
+// A move that carries on ends at the first of these that it meets, counting from the usual angle:
+// a gap's slope, the stop ahead, or the angle that's the deadband less a hundredth further on.
+spec fn is_end_of_move(
+  gaps: [Layout],
+  stops: Stops,
+  start: Angle,
+  usual: Angle,
+  deadband: Deadband,
+  end: Angle,
+) -> Bool {
+  stop_ahead = if start < usual { stops.high } else { stops.low }
+  gone = past(start, usual, end)
+  0 <= gone <= min(deadband - 0.01, past(start, usual, stop_ahead))
+    and (every gap in gaps { not (0 <= past(start, usual, gap.slope_across) < gone) })
+    and (gone == deadband - 0.01
+      or end == stop_ahead
+      or any gap in gaps { end == gap.slope_across })
+}
+
+// How far an angle is past the usual one, for a drive that comes from `start`.
+spec fn past(start: Angle, usual: Angle, angle: Angle) -> Hundredths {
+  if start < usual { angle - usual } else { usual - angle }
 }
 
 // A command is the usual one, or less than the deadband from it. So a deadband of 0 does nothing.

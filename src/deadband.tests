@@ -33,11 +33,29 @@ test "it's pinned or free by the angle where it waits" {
 
 test "while backtracking, it waits on the clear side of its usual angle, and not on the other" {
   expect on_flat(west(14), 14.92, 5) == "14.92 backtracking free"
-  expect on_flat(west(14), 14.94, 5) == "14.93 backtracking free"
+  expect on_flat(west(14), 14.94, 5) == "9.94 backtracking free"
+}
+
+test "it only carries on past its usual angle if shade is all that moves it" {
+  expect on_flat(west(14), 19.92, 5) == "9.94 backtracking free"
+  expect on_flat(west(14), each(14.93, 19.93), 5) == "14.93 backtracking free"
+  expect on_flat(west(14), 14.94, 0.01) == "14.93 backtracking free"
+  expect on_flat(west(14), 14.94, 0.02) == "14.92 backtracking free"
+}
+
+test "it carries on no further than the ground's slope, or a stop" {
+  expect on_flat(west(14), 15, 90) == "0.00 backtracking free"
+  expect on_flat(east(14), -15, 90) == "0.00 backtracking free"
+  expect summary(on_even_ground(flat, Stops { low: 12, high: 60 }, west(14), 15, 5))
+    == "12.00 backtracking pinned"
+}
+
+test "it takes its usual angle if carrying on would take it back into shade" {
+  expect on_flat(west(14), -50, 70) == "14.93 backtracking free"  // At -50, its back is lit.
 }
 
 test "it doesn't wait on a stop where it would shade" {
-  expect on_flat(west(29), 60, 20) == "46.84 backtracking free"  // 61 - acos(2 sin 29)
+  expect on_flat(west(29), 60, 20) == "26.85 backtracking free"  // 61 - acos(2 sin 29) - 19.99
 }
 
 test "it leaves the stowed angle at sunrise if that would shade" {
@@ -57,7 +75,16 @@ test "a surveyed drive only waits if that suits all its gaps" {
   loose = Drive { name: "A", stops: wide_stops, gaps: [wide, falling] }
   tight = Drive { ..loose, gaps: [wide, flat, falling] }
   expect summary(in_survey(loose, west(14), 20, 30)) == "20.00 backtracking free"
-  expect summary(in_survey(tight, west(14), 20, 30)) == "14.93 backtracking free"
+  expect summary(in_survey(tight, west(14), 20, 30)) == "5.00 backtracking free"
+}
+
+test "only the slopes from its usual angle onward end a surveyed drive's move" {
+  (slope, end): (rows.SlopeAcross, Str) =
+    each((14.94, "0.00"), (14.93, "14.93"), (14.92, "14.92"), (-1, "0.00"))
+  wide = Layout { ..flat, spacing: 400.0, slope_across: slope }
+  gaps: List<Layout> = if each(true, false) { [wide, flat] } else { [flat, wide] }
+  motor = Drive { name: "A", stops: wide_stops, gaps }
+  expect summary(in_survey(motor, west(14), 20, 30)) == "{end} backtracking free"
 }
 
 test "from any angle near its usual one, a drive does as traced rays say it should" (seed: Int) {

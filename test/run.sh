@@ -27,7 +27,7 @@ awk '
 ' year
 
 # With a deadband of 2 degrees, that year's angles stay within it, still with no shading, and the
-# motor starts less than a third as often.
+# motor starts less than a fifth as often.
 backtrack --from 2027-01-01 --to 2027-12-31 --step 1m --deadband 2 | paste year - | awk '
   NR == 1 { next }
   $7 != $1 || $11 != $5 || $12 == "shading" || ($10 - $4) ^ 2 > 1.995 ^ 2 {
@@ -36,7 +36,7 @@ backtrack --from 2027-01-01 --to 2027-12-31 --step 1m --deadband 2 | paste year 
   }
   { usual_starts += ($4 != usual); starts += ($10 != angle); usual = $4; angle = $10 }
   END {
-    if (3 * starts >= usual_starts) { print starts " starts, against " usual_starts; wrong = 1 }
+    if (5 * starts >= usual_starts) { print starts " starts, against " usual_starts; wrong = 1 }
     exit wrong
   }
 '
