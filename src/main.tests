@@ -324,6 +324,49 @@ test "a spreadsheet's empty rows are skipped" with scenarios {
   })
 }
 
+fn warning_for(line_number: Int) -> Text {
+  "backtrack: line {line_number} of the survey has no line break, so the file may be cut short\n"
+}
+
+test "a survey that's cut short in its last row gets its table, and a warning" with scenarios {
+  expected = """
+    time                       sun_azimuth  sun_elevation  mark              A1      A2      A3       B
+    2027-03-20T00:00:00-06:00      334.213        -47.536  stowed          0.00    0.00    0.00    0.00
+    2027-03-20T03:00:00-06:00       39.792        -42.962  stowed          0.00    0.00    0.00    0.00
+    2027-03-20T06:00:00-06:00       79.006        -13.132  stowed          0.00    0.00    0.00    0.00
+    2027-03-20T09:00:00-06:00      108.805         21.103  backtracking  -41.93  -28.36  -28.36  -20.38
+    2027-03-20T12:00:00-06:00      154.401         47.299  tracking      -21.19  -21.19  -21.19  -21.19
+    2027-03-20T15:00:00-06:00      219.716         42.803  tracking       33.86   33.86   33.86   33.86
+    2027-03-20T18:00:00-06:00      258.970         13.118  backtracking   27.50   27.50   26.60   26.60
+    2027-03-20T21:00:00-06:00      288.847        -21.078  stowed          0.00    0.00    0.00    0.00
+    """
+  contents = "{survey_heading}A1,0,101.20\nA2,5.5,101.05\nA3,11,100.60\nB,16.8,100.55\nB,22,100"
+  with_tool(() => {
+    expect run_survey(contents, "--step 3h")
+      == CommandResult { stdout: "{expected}\n", stderr: warning_for(6) }
+  })
+}
+
+test "so does one drive's table, and blank lines count toward the line's number" with scenarios {
+  expected = """
+    time                       sun_azimuth  sun_elevation   angle  mark          drive
+    2027-03-20T00:00:00-06:00      334.213        -47.536    0.00  stowed        free
+    2027-03-20T03:00:00-06:00       39.792        -42.962    0.00  stowed        free
+    2027-03-20T06:00:00-06:00       79.006        -13.132    0.00  stowed        free
+    2027-03-20T09:00:00-06:00      108.805         21.103  -41.93  backtracking  free
+    2027-03-20T12:00:00-06:00      154.401         47.299  -21.19  tracking      free
+    2027-03-20T15:00:00-06:00      219.716         42.803   33.86  tracking      free
+    2027-03-20T18:00:00-06:00      258.970         13.118   27.50  backtracking  free
+    2027-03-20T21:00:00-06:00      288.847        -21.078    0.00  stowed        free
+    """
+  contents = "\r\ndrive,position,height\r\nA1,0,101.20\r\nA2,5.5,101.05\r\n,,\r\n"
+    + "A3,11,100.60\r\nB,16.8,100.55\r\nB,22,100.90"
+  with_tool(() => {
+    expect run_survey(contents, "--step 3h --drive A1")
+      == CommandResult { stdout: "{expected}\n", stderr: warning_for(8) }
+  })
+}
+
 test "a wrong survey is explained, and no table is printed" with scenarios {
   with_tool(() => {
     expect run_command(surveyed) == refused("\"rows.csv\": no such file or folder")
