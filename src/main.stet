@@ -86,6 +86,13 @@ fn main() -> u8 {
     }
   }
 
+  // Before its table, a survey that may be cut short gets one warning, and any other gets none.
+  claim before report.print(_, _) {
+    every io.read(_, _) returned contents {
+      Log.line.calls.size == if survey_file.ends_inside_a_row(contents) { 1 } else { 0 }
+    }
+  }
+
   // Unless an option, the zone or the survey is refused, it prints the table once, and nothing
   // else. It exits with 0 only if none of that was lost.
   claim if cli.read<Options> failed _

@@ -902,6 +902,47 @@ test "a survey's tables keep the rules, and no row shades the next at their two 
   })
 }
 
+// Returns the survey as a spreadsheet might write it, with blank lines and spaces here and there.
+fn untidy(edit rng: Rng, survey: Str) -> Text {
+  var text = ""
+  for line in survey.lines() {
+    ending = if rng.chance(0.5) { "\r\n" } else { "\n" }
+    if rng.chance(0.3) { text.add(" ,\t,{ending}") }
+    text.add("{" ".repeat(rng.below(2))}{line}{" ".repeat(rng.below(2))}{ending}")
+  }
+
+  text
+}
+
+test "wherever a survey is cut, its table has a warning or comes from whole lines" (seed: Int)
+    with scenarios {
+  var rng = random.new(seed)
+  axles = random_axles(edit rng, is_even: false)
+  text = untidy(edit rng, survey_text(axles))
+  changes = if rng.chance(0.5) { "--step 9h" } else { "--step 9h --drive {axles[1].drive}" }
+  sizes = List.filled_by(8, _ => rng.between(0, text.size)) + [text.size - 1, text.size]
+  with_tool(() => {
+    for size in sizes {
+      kept = text[..size]
+      unfinished = kept.split('\n').last() else panic("there's always a last part")
+      run = run_survey(kept, changes)
+      if unfinished.replace(",", "").is_blank() {
+        expect run == run_survey(kept.trim_suffix(unfinished), changes)
+        expect run.exit_code == 2 or run.stderr == ""
+        continue
+      }
+
+      // Only the warning sets it apart from a file that has that line break.
+      finished = run_survey("{kept}\n", changes)
+      if finished.exit_code == 0 {
+        expect run == CommandResult { ..finished, stderr: warning_for(kept.count("\n") + 1) }
+      } else {
+        expect run == finished and finished.stderr.lines().size == 1
+      }
+    }
+  })
+}
+
 fn random_deadband(edit rng: Rng) -> rows.Hundredths {
   rows.Hundredths.units(rng.between(0, if rng.chance(0.5) { 2000 } else { 9000 }))
 }

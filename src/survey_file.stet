@@ -40,6 +40,15 @@ pub fn parse(contents: [u8]) -> List<Row> fails WrongLine {
   rows
 }
 
+// Whether there's something besides commas and spaces that no line feed comes after.
+pub spec fn ends_inside_a_row(contents: [u8]) -> Bool {
+  any at in 0..contents.size {
+    contents[at] != ','
+      and not contents[at].is_space()
+      and every later in at..contents.size { contents[later] != '\n' }
+  }
+}
+
 fn parse_row(fields: [[u8]]) -> Row fails Mistake {
   [drive, position, height] = fields else fail Mistake.fields
   Row {
