@@ -53,5 +53,6 @@
   exactly 2.2 apart, and it doesn't matter where the survey's zero is.
 - In a survey, a tab counts as a space, and a line of nothing but commas and spaces is blank. Blank
   lines may come before the heading too, and they count toward line numbers.
+- A last row that ends in a CR with no LF after it gets the warning that the file may be cut short.
 - The whole survey has to be sound, even if `--drive` asks for one drive. Only the first wrong line
   is reported, or if there's none, the leftmost wrong gap.

@@ -62,6 +62,15 @@ is the axle's level distance to the right and `height` is vertical, both in the 
 that name the same drive turn together. CRLF, a byte-order mark, blank lines and spaces around
 fields are accepted, but there's no quoting. A line of only commas and spaces is blank.
 
+If the last row has no line feed after it, the survey is still accepted, since some spreadsheets
+leave that out. But its last number may have lost digits, so a warning goes to standard error before
+the table, and the exit code is still 0:
+
+    backtrack: line 6 of the survey has no line break, so the file may be cut short
+
+There's no warning if the unfinished line is blank, or if the run is refused. **A file that's cut
+just after a line break looks like a shorter survey,** and gets no warning.
+
 A gap lies between two rows that are neighbours by position. Its slope is
 `atan((left height − right height) ÷ spacing × cos(slope along))`, to the nearest hundredth of a
 degree, and shade is judged on that slope. A drive backs away until its angle suits every gap beside
@@ -169,6 +178,8 @@ With any deadband, on even ground or in a survey:
 Of the table:
 - Unless an option, the zone or the survey is refused, it's printed once, for the site, zone, rows,
   stops, deadband, drive, dates and step that were read, and nothing else goes to standard output.
+- Before it, one line is logged if the survey has anything but commas and spaces after its last line
+  feed, and none is if it doesn't. That warning's words and line number are only tested.
 - The first step is the moment that the local clocks first reach `--from`. The rest follow one
   `--step` apart, for as long as the clocks have never passed `--to`.
 - After the heading, one line is printed for each step, in order, and each step is at least a
@@ -189,7 +200,8 @@ Of the table:
   Astronomical Almanac's formulas from 1950 to 2050.
 - Turning the command line's text into options and a zone, and refusing wrong ones.
 - Reading a survey's text, working out a gap's spacing and slope, which surveys are refused, and
-  that the drives are in the file's order.
+  that the drives are in the file's order. Generated surveys are also cut at random bytes, and each
+  is refused, gets the warning, or gives the table of its whole lines.
 - The heading, including that each drive's name is above its own angles, and the columns' widths.
 - The text of a line's time. Times are read back at every clock change in every zone up to 2040. The
   zones' rules come from the tz database, and are taken on trust.

@@ -119,9 +119,11 @@ fn main() -> u8 {
   0
 }
 
-// Fails if the survey can't be read, is refused, or doesn't have the drive.
+// Fails if the survey can't be read, is refused, or doesn't have the drive. Otherwise it warns of
+// a survey that may be cut short.
 fn Options.subject(self) -> report.Subject {
   claim if @survey is none { succeeds }
+  claim if fails { Log.line never called }
 
   Options { azimuth, slope_along, width, .. } = self
   stops = drive.Stops { low: @min_angle, high: @max_angle }
@@ -130,12 +132,24 @@ fn Options.subject(self) -> report.Subject {
     return :even_ground(rows.Layout { azimuth, slope_along, slope_across, spacing, width }, stops)
   }
 
-  surveyed = survey_file.parse(io.read(file.path()))
+  contents = io.read(file.path())
+  surveyed = survey_file.parse(contents)
   drives = survey.drives(surveyed, survey.Common { azimuth, slope_along, width, stops })
-  name = @drive?.text() else return :every_drive(drives)
-  :one_drive(
-    drives.first_where(motor => motor.name == name) else fail survey.Refusal.unknown_drive(name)
-  )
+  subject: report.Subject = if @drive?.text() is some(name) {
+    :one_drive(
+      drives.first_where(motor => motor.name == name) else fail survey.Refusal.unknown_drive(name)
+    )
+  } else {
+    :every_drive(drives)
+  }
+
+  if survey_file.unfinished_line(contents) is some(number) {
+    Log.line(
+      "backtrack: line {number} of the survey has no line break, so the file may be cut short"
+    )
+  }
+
+  subject
 }
 
 spec fn Options.ask_for(self, tracker: report.Tracker, steps: schedule.Schedule) -> Bool {

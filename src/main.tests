@@ -301,7 +301,8 @@ test "a spreadsheet's survey, with linked rows and a long name, in Chile" with s
     2027-06-21T23:50:00-04:00      271.689        -77.736  stowed                0.00    0.00    0.00
     """
   with_tool(() => {
-    expect run_survey(contents, changes) == CommandResult { stdout: "{expected}\n" }
+    expect run_survey(contents, changes)
+      == CommandResult { stdout: "{expected}\n", stderr: warning_for(8) }
   })
 }
 

@@ -25,9 +25,9 @@ WrongLine is Shown {
 pub fn parse(contents: [u8]) -> List<Row> fails WrongLine {
   var rows = List<Row>(), is_past_heading = false
   for index, line in (contents.strip_prefix("\u{feff}") else contents).lines() {
-    fields = line.split(',').map(field => field.trim())
-    if fields.all(field => field.is_empty()) { continue }  // A spreadsheet's empty row has commas.
+    if is_blank(line) { continue }
 
+    fields = line.split(',').map(field => field.trim())
     if is_past_heading {
       rows.push(parse_row(fields) catch mistake { fail WrongLine { number: index + 1, mistake } })
     } else if fields is ["drive", "position", "height"] {
@@ -40,6 +40,15 @@ pub fn parse(contents: [u8]) -> List<Row> fails WrongLine {
   rows
 }
 
+// Returns the last line's number, if it isn't blank and has no line feed after it.
+pub fn unfinished_line(contents: [u8]) -> Int? {
+  claim (result is not none) == ends_inside_a_row(contents)
+
+  last_line = contents.cut_last('\n').1 else contents
+  if is_blank(last_line) { return none }
+  contents.lines().size
+}
+
 // Whether there's something besides commas and spaces that no line feed comes after.
 pub spec fn ends_inside_a_row(contents: [u8]) -> Bool {
   any at in 0..contents.size {
@@ -48,6 +57,9 @@ pub spec fn ends_inside_a_row(contents: [u8]) -> Bool {
       and every later in at..contents.size { contents[later] != '\n' }
   }
 }
+
+// A spreadsheet's empty row has commas.
+fn is_blank(line: [u8]) -> Bool { line.all(c => c == ',' or c.is_space()) }
 
 fn parse_row(fields: [[u8]]) -> Row fails Mistake {
   [drive, position, height] = fields else fail Mistake.fields
