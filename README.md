@@ -125,7 +125,10 @@ slopes fall to the south and the west. These are pvlib's signs.
 
 The sun's position allows for refraction in ordinary air. It's good to about 0.01° in this century
 and the last, and gets worse far from them. The angles leave no margin for that, or for errors in
-the survey or the drive. To get one, add a little to `--width`.
+the survey or the drive. Adding a little to `--width` gives some, but **that margin vanishes as the
+sun grazes the slope.** On the first site above, say that the next row is 2 cm lower than the
+options put it. At 06:15 on 2027-06-21 it's 18% shaded, and still 11% with `--width 2.4`. At 06:10
+it's 97% with either. Under such a sun, even the rounding of a gap's slope can shade a row.
 
 ## What's proved
 *True tracking* is facing the sun as squarely as the axle allows, whatever the stops. A row *shades*
