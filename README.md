@@ -93,8 +93,8 @@ With `--deadband DEGREES`, a drive makes fewer, larger moves, at the cost of a l
     first slope of any of its gaps that it meets, counting from its usual angle. If its usual angle
     is on such a slope or that stop, it goes no further.
   - If it would shade at the angle where it ends, it takes its usual angle instead.
-- It takes its usual angle on the first line and on every stowed line. Otherwise the waiting goes on,
-  over midnight and from the stowed angle at sunrise.
+- It takes its usual angle on the first line and on every stowed line. Otherwise the waiting lasts
+  over midnight, and starts from the stowed angle at sunrise.
 - The marks don't change. `drive` is for the angle that's printed, so a drive that waits just short
   of a stop is `free`.
 - With a survey, each drive waits or moves by itself, and `--drive` gives its column's angles.
