@@ -5,6 +5,7 @@ import tzdata
 import zone { Zone }
 import server/scenarios { CommandResult, run_command, start_command, write_file }
 import ./clock_model { first_moment_of, moment_named, on_the_clock }
+import ./end_to_end/tables { Table, read_table }
 import ./ray_model { Farm }
 
 // A test changes one of these by giving it again, since an option's last value is the one used.
@@ -69,34 +70,22 @@ fn Request.arguments(self) -> Text {
   ].join(" ")
 }
 
-fn read_command(angle: Str, mark: Str, state: Str) -> drive.Command {
-  drive.Command {
-    angle: rows.Hundredths.read(angle) else panic("that's an angle"),
-    mark: drive.Mark.from_name(mark) else panic("that's a mark"),
-    state: drive.State.from_name(state) else panic("that's a state"),
-  }
-}
-
 // Runs the tool, reads its table back, and checks every line against the clock and ray models.
 fn check_table(request: Request) {
-  run = run_command(request.arguments())
-  expect run.exit_code == 0 and run.stderr == ""
-
+  lines = read_table(run_command(request.arguments())).lines
   start = first_moment_of(request.clocks, request.first_day)
   end = first_moment_of(request.clocks, days_after(request.first_day, request.days))
-  lines = run.stdout.lines()
-  expect lines.size == 1 + (end - start).seconds().ceil_div(request.step.seconds())
-  for index, line in lines[1..] {
-    [at, azimuth, elevation, angle, mark, state] = line.words().list() else panic("6 columns")
+  expect lines.size == (end - start).seconds().ceil_div(request.step.seconds())
+  for index, line in lines {
     moment = start + request.step * index
-    expect moment_named(at) == moment
-    expect time.parse("{at[..19]}Z") == on_the_clock(request.clocks, moment)
+    expect moment_named(line.step.time) == moment
+    expect time.parse("{line.step.time[..19]}Z") == on_the_clock(request.clocks, moment)
 
     position = sun.position(request.site, moment)
-    expect azimuth == position.azimuth.text() and elevation == position.elevation.text()
+    expect line.step.azimuth == position.azimuth.text()
+    expect line.step.elevation == position.elevation.text()
 
-    printed = read_command(angle, mark, state)
-    ray_model.check_command(request.layout, request.stops, position, printed, stride: 2)
+    ray_model.check_command(request.layout, request.stops, position, line.command(), stride: 2)
   }
 }
 
@@ -670,23 +659,9 @@ test "one drive waits as it does in its column" with scenarios {
   })
 }
 
-// Returns a table's first line, and each one on which a motor starts.
-fn moves(run: CommandResult) -> List<Text> {
-  expect run.exit_code == 0 and run.stderr == ""
-
-  var found = List<Text>(), previous = List<F64>()
-  for line in run.stdout.lines()[1..] {
-    angles = line.words().list()[3..].filter_map(word => word.to_float())
-    if angles != previous { found.push(line) }
-    previous = angles
-  }
-
-  found
-}
-
 test "a move that shade forces is large enough to let the motor rest" with scenarios {
   with_tool(() => {
-    starts = moves(run_command("{golden} --step 1m --deadband 5"))[1..]
+    starts = read_table(run_command("{golden} --step 1m --deadband 5")).moves()[1..]
     evening = starts.filter(line => line >= "2027-06-21T18:48")
     expect evening[0].starts_with("2027-06-21T18:48") and evening[0].contains(" 52.14 ")
     expect evening[1].starts_with("2027-06-21T18:53")
@@ -715,7 +690,8 @@ test "such a move ends where the row lies parallel to the ground" with scenarios
     2027-06-21T20:45:00-06:00      304.050         -2.896    0.00  stowed        free
     """
   with_tool(() => {
-    expect moves(run_command("{golden} --step 15m --deadband 12")).join("\n") == expected
+    expect read_table(run_command("{golden} --step 15m --deadband 12")).moves().join("\n")
+      == expected
   })
 }
 
@@ -728,7 +704,9 @@ test "or at a stop that comes first" with scenarios {
     2027-06-21T19:40:00-06:00      293.894          8.139   15.00  backtracking  pinned
     """
   with_tool(() => {
-    expect moves(run_command("{golden} --min-angle 15 --step 20m --deadband 15")).join("\n")
+    expect read_table(run_command("{golden} --min-angle 15 --step 20m --deadband 15"))
+        .moves()
+        .join("\n")
       == expected
   })
 }
@@ -757,7 +735,7 @@ test "in a survey, it ends at the first slope of the drive's own gaps" with scen
     2027-03-20T19:20:00-06:00      271.968         -2.241  stowed          0.00    0.00    0.00    0.00
     """
   with_tool(() => {
-    expect moves(run_survey(linked, "--step 20m --deadband 15")).join("\n") == expected
+    expect read_table(run_survey(linked, "--step 20m --deadband 15")).moves().join("\n") == expected
   })
 }
 
@@ -785,7 +763,7 @@ test "a drive of two rows goes from one of its slopes to the next" with scenario
     """
   changes = "--from 2027-06-21 --to 2027-06-21 --step 20m --drive B --deadband 10"
   with_tool(() => {
-    expect moves(run_survey(linked, changes)).join("\n") == expected
+    expect read_table(run_survey(linked, changes)).moves().join("\n") == expected
   })
 }
 
@@ -851,10 +829,19 @@ fn Request.gaps(self, axles: [Axle]) -> List<(Text, Text, rows.Layout)> {
   )
 }
 
-fn table_cells(arguments: Str) -> List<List<Text>> {
-  run = run_command(arguments)
-  expect run.exit_code == 0 and run.stderr == ""
-  run.stdout.lines().map(line => line.words().map(word => "{word}"))
+fn table_for(arguments: Str) -> Table { read_table(run_command(arguments)) }
+
+// Checks that no row of a whole survey's table shades the next, at their two angles.
+fn check_neighbours(site: sun.Site, gaps: [(Text, Text, rows.Layout)], whole: Table) {
+  for (left, right, gap) in gaps {
+    (on_left, on_right) = (whole.angles_of(left), whole.angles_of(right))
+    for index, line in whole.lines {
+      position = line.sun_over(site)
+      if position.elevation < 0 { continue }
+      expect ray_model.overlap(gap, position, F64(on_left[index]), F64(on_right[index]))
+        < ray_model.tie
+    }
+  }
 }
 
 test "a survey's tables keep the rules, and no row shades the next at their two angles" (seed: Int)
@@ -869,36 +856,26 @@ test "a survey's tables keep the rules, and no row shades the next at their two 
 
   with_tool(() => {
     write_file("rows.csv", survey_text(shuffled))
-    whole = table_cells(request.survey_arguments())
-    singles = names.map(name => table_cells("{request.survey_arguments()} --drive {name}"))
-    expect whole[0][4..] == names
-    expect whole.map(line => line[..3].join(" "))
-      == table_cells(request.arguments()).map(line => line[..3].join(" "))
-    expect singles.all(single => single.size == whole.size)
+    whole = table_for(request.survey_arguments())
+    expect whole.drives == names
+    expect whole.steps() == table_for(request.arguments()).steps()
+    check_neighbours(request.site, gaps, whole)
 
-    for index in 1..whole.size {
-      position = sun.position(request.site, moment_named(whole[index][0]))
-      var angles = Map<Text, F64>(), marks = List<Text>()
-      for column, name in names {
-        line = singles[column][index]
-        expect line[..3] == whole[index][..3] and line[3] == whole[index][4 + column]
-        printed = read_command(line[3], line[4], line[5])
-        own = gaps.filter(((left, right, _)) => left == name or right == name).map(gap => gap.2)
-        ray_model.check_drive(
-          drive.Drive { name, stops: request.stops, gaps: own },
-          position,
-          printed,
-          stride: 5,
-        )
-        angles[name] = F64(printed.angle)
-        marks.push(line[4])
-      }
+    singles = names.map(name => table_for("{request.survey_arguments()} --drive {name}"))
+    for index, name in names {
+      single = singles[index]
+      expect single.steps() == whole.steps() and single.angles() == whole.angles_of(name)
 
-      expect whole[index][3] == if marks.has("backtracking") { "backtracking" } else { marks[0] }
-      if position.elevation < 0 { continue }
-      for (left, right, gap) in gaps {
-        expect ray_model.overlap(gap, position, angles[left], angles[right]) < ray_model.tie
+      own = gaps.filter(((left, right, _)) => left == name or right == name).map(gap => gap.2)
+      motor = drive.Drive { name, stops: request.stops, gaps: own }
+      for line in single.lines {
+        ray_model.check_drive(motor, line.sun_over(request.site), line.command(), stride: 5)
       }
+    }
+
+    for index, line in whole.lines {
+      marks = singles.map(single => single.lines[index].mark)
+      expect line.mark == if marks.has(:backtracking) { drive.Mark.backtracking } else { marks[0] }
     }
   })
 }
@@ -973,16 +950,15 @@ fn checked_waits(
   arguments: Str,
   gaps: [rows.Layout],
   band: rows.Hundredths,
-) -> List<List<Text>> {
-  (plain, spared) = (table_cells(arguments), table_cells("{arguments} --deadband {band}"))
-  expect spared.size == plain.size and spared[0] == plain[0]
+) -> Table {
+  (plain, spared) = (table_for(arguments), table_for("{arguments} --deadband {band}"))
+  expect spared.drives == plain.drives
+  expect spared.steps() == plain.steps() and spared.marks() == plain.marks()
 
   var previous: rows.Hundredths? = none
-  for index in 1..plain.size {
-    position = sun.position(request.site, moment_named(plain[index][0]))
-    usual = read_command(plain[index][3], plain[index][4], plain[index][5])
-    printed = read_command(spared[index][3], spared[index][4], spared[index][5])
-    expect spared[index][..3] == plain[index][..3] and printed.mark == usual.mark
+  for index, line in plain.lines {
+    position = line.sun_over(request.site)
+    (usual, printed) = (line.command(), spared.lines[index].command())
     ray_model.check_waiting(gaps, request.stops, position, usual, previous, band, printed.angle)
 
     is_on_stop = printed.angle == request.stops.low or printed.angle == request.stops.high
@@ -1016,26 +992,14 @@ test "so does each drive of a survey, and no row shades the next at their two an
   with_tool(() => {
     write_file("rows.csv", survey_text(axles))
     arguments = request.survey_arguments()
-    whole = table_cells("{arguments} --deadband {band}")
-    expect whole.map(line => line[..4].join(" "))
-      == table_cells(arguments).map(line => line[..4].join(" "))
+    (plain, whole) = (table_for(arguments), table_for("{arguments} --deadband {band}"))
+    expect whole.steps() == plain.steps() and whole.marks() == plain.marks()
+    check_neighbours(request.site, gaps, whole)
 
-    var angles = Map<Text, List<F64>>()
-    for column in 4..whole[0].size {
-      name = whole[0][column]
+    for name in whole.drives {
       own = gaps.filter(((left, right, _)) => left == name or right == name).map(gap => gap.2)
       single = checked_waits(request, "{arguments} --drive {name}", own, band)
-      expect single[1..].map(line => line[3]) == whole[1..].map(line => line[column])
-      angles[name] = single[1..].map(line => line[3].to_float() else panic("that's an angle"))
-    }
-
-    for index, line in whole[1..] {
-      position = sun.position(request.site, moment_named(line[0]))
-      if position.elevation < 0 { continue }
-      for (left, right, gap) in gaps {
-        expect ray_model.overlap(gap, position, angles[left][index], angles[right][index])
-          < ray_model.tie
-      }
+      expect single.angles() == whole.angles_of(name)
     }
   })
 }
