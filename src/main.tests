@@ -5,13 +5,11 @@ import tzdata
 import zone { Zone }
 import server/scenarios { CommandResult, run_command, start_command, write_file }
 import ./clock_model { first_moment_of, moment_named, on_the_clock }
+import ./end_to_end/runs {
+  hillside, linked, refused, rolling, run_survey, survey_heading, surveyed, warning_for,
+}
 import ./end_to_end/tables { Table, read_table }
 import ./ray_model { Farm }
-
-// A test changes one of these by giving it again, since an option's last value is the one used.
-const golden = "--latitude 39.74 --longitude -105.18 --zone America/Denver --azimuth 180 "
-  + "--slope-along 2 --slope-across 5 --spacing 5.5 --width 2.2 --min-angle -60 --max-angle 60 "
-  + "--from 2027-06-21 --to 2027-06-21 --step 3h"
 
 fn with_tool(scene: fn()) { scenarios.run(main, autostart: false, scene) }
 
@@ -28,13 +26,13 @@ test "a summer day on a hillside in Colorado" with scenarios {
     2027-06-21T21:00:00-06:00      306.567         -5.249    0.00  stowed        free
     """
   with_tool(() => {
-    expect run_command(golden) == CommandResult { stdout: "{expected}\n" }
+    expect run_command(hillside) == CommandResult { stdout: "{expected}\n" }
   })
 }
 
 test "the panels stay stowed through a polar night, and never stow under a midnight sun"
     with scenarios {
-  svalbard = "{golden} --latitude 78.2 --longitude 15.6 --zone Arctic/Longyearbyen --step 1h"
+  svalbard = "{hillside} --latitude 78.2 --longitude 15.6 --zone Arctic/Longyearbyen --step 1h"
   with_tool(() => {
     expect run_command("{svalbard} --from 2027-12-21 --to 2027-12-21").stdout.count("stowed") == 24
     expect run_command(svalbard).stdout.count("tracking") == 24
@@ -60,11 +58,16 @@ fn days_after(date: time.Date, days: Int) -> time.Date {
   date.plus_days(days) else panic("that's a date")
 }
 
-fn Request.arguments(self) -> Text {
+fn Request.even_ground_arguments(self) -> Text {
+  "{@shared_arguments()} --spacing {@layout.spacing} --slope-across {@layout.slope_across}"
+}
+
+fn Request.survey_arguments(self) -> Text { "{@shared_arguments()} --survey rows.csv" }
+
+fn Request.shared_arguments(self) -> Text {
   [
     "--latitude {@site.latitude} --longitude {@site.longitude} --zone {@zone_name}",
-    "--azimuth {@layout.azimuth} --spacing {@layout.spacing} --width {@layout.width}",
-    "--slope-along {@layout.slope_along} --slope-across {@layout.slope_across}",
+    "--azimuth {@layout.azimuth} --slope-along {@layout.slope_along} --width {@layout.width}",
     "--min-angle {@stops.low} --max-angle {@stops.high}",
     "--from {@first_day} --to {days_after(@first_day, @days - 1)} --step {@step.seconds()}s",
   ].join(" ")
@@ -72,7 +75,7 @@ fn Request.arguments(self) -> Text {
 
 // Runs the tool, reads its table back, and checks every line against the clock and ray models.
 fn check_table(request: Request) {
-  lines = read_table(run_command(request.arguments())).lines
+  lines = read_table(run_command(request.even_ground_arguments())).lines
   start = first_moment_of(request.clocks, request.first_day)
   end = first_moment_of(request.clocks, days_after(request.first_day, request.days))
   expect lines.size == (end - start).seconds().ceil_div(request.step.seconds())
@@ -171,7 +174,7 @@ table Mistake   | arguments: Str       | message: Str {
 test "a wrong option is named, and no table is printed" with scenarios {
   with_tool(() => {
     for mistake in Mistake.all {
-      expect run_command("{golden} {mistake.arguments}")
+      expect run_command("{hillside} {mistake.arguments}")
         == CommandResult { exit_code: 2, stderr: "backtrack: {mistake.message} (see --help)\n" }
     }
   })
@@ -179,7 +182,7 @@ test "a wrong option is named, and no table is printed" with scenarios {
 
 test "a slope that's left out isn't taken to be flat" with scenarios {
   with_tool(() => {
-    expect run_command(golden.replace("--slope-across 5 ", "")) == CommandResult {
+    expect run_command(hillside.replace("--slope-across 5 ", "")) == CommandResult {
       exit_code: 2,
       stderr: "backtrack: --slope-across is needed (see --help)\n",
     }
@@ -187,7 +190,7 @@ test "a slope that's left out isn't taken to be flat" with scenarios {
 }
 
 test "nor has any other required option a default" with scenarios {
-  words = golden.words().list()
+  words = hillside.words().list()
   with_tool(() => {
     for at in 0..words.size by 2 {
       others = "{words[..at].join(" ")} {words[at + 2..].join(" ")}"
@@ -211,35 +214,17 @@ test "options at the very ends of their ranges still get a table" with scenarios
   )
 
   with_tool(() => {
-    run = run_command("{golden} {extreme}")
+    run = run_command("{hillside} {extreme}")
     expect run.exit_code == 0 and run.stderr == "" and run.stdout.lines().size == 1 + 8
   })
 }
 
 test "a reader that goes away ends the tool with 141" with scenarios {
   with_tool(() => {
-    process = start_command(golden)
+    process = start_command(hillside)
     process.close_output()
     expect process.wait_for_exit(1m) == 141
   })
-}
-
-const surveyed = "--latitude 39.74 --longitude -105.18 --zone America/Denver --azimuth 180 "
-  + "--slope-along 2 --width 2.2 --min-angle -60 --max-angle 60 "
-  + "--from 2027-03-20 --to 2027-03-20 --step 90m --survey rows.csv"
-
-const survey_heading = "drive,position,height\n"
-
-const rolling =
-  survey_heading + "A1,0,101.2\nA2,5.5,101.05\nA3,11,100.6\nA4,16.8,100.55\nA5,22,100.9\n"
-
-fn run_survey(contents: Str, changes: Str = "") -> CommandResult {
-  write_file("rows.csv", contents)
-  run_command("{surveyed} {changes}")
-}
-
-fn refused(message: Str) -> CommandResult {
-  CommandResult { exit_code: 2, stderr: "backtrack: {message}\n" }
 }
 
 test "each drive on rolling ground gets its own angle" with scenarios {
@@ -312,10 +297,6 @@ test "a spreadsheet's empty rows are skipped" with scenarios {
   with_tool(() => {
     expect run_survey(contents, "--step 3h") == CommandResult { stdout: "{expected}\n" }
   })
-}
-
-fn warning_for(line_number: Int) -> Text {
-  "backtrack: line {line_number} of the survey has no line break, so the file may be cut short\n"
 }
 
 test "a survey that's cut short in its last row gets its table, and a warning" with scenarios {
@@ -436,7 +417,7 @@ test "an even survey of rows that slope too gives the table for its slope across
     2027-03-20T22:00:00-06:00      300.887        -31.529    0.00  stowed        free
     """
   contents = "{survey_heading}P,0,12\nQ,5,11.5\nR,10,11\n"
-  even = "{golden} --spacing 5 --slope-across 5.52 --from 2027-03-20 --to 2027-03-20"
+  even = "{hillside} --spacing 5 --slope-across 5.52 --from 2027-03-20 --to 2027-03-20"
   with_tool(() => {
     expect run_survey(contents, "--slope-along 15 --step 2h --drive Q")
       == CommandResult { stdout: "{expected}\n" }
@@ -455,7 +436,7 @@ test "a drive's name may look like an option" with scenarios {
 test "--drive has to name one of a sound survey's drives" with scenarios {
   with_tool(() => {
     expect run_survey(rolling, "--drive a4") == refused("the survey has no drive named a4")
-    expect run_command("{golden} --drive A4") == refused("--drive needs --survey (see --help)")
+    expect run_command("{hillside} --drive A4") == refused("--drive needs --survey (see --help)")
     expect run_survey("{rolling}A6,23,100.9", "--drive A1")
       == refused("the gap between A5 at 22 and A6 at 23: its spacing has to be more than --width")
   })
@@ -490,7 +471,7 @@ test "with a deadband, a drive makes fewer and larger moves" with scenarios {
     2027-06-21T23:00:00-06:00      329.998        -20.649    0.00  stowed        free
     """
   with_tool(() => {
-    expect run_command("{golden} --step 1h --deadband 20")
+    expect run_command("{hillside} --step 1h --deadband 20")
       == CommandResult { stdout: "{expected}\n" }
   })
 }
@@ -524,7 +505,7 @@ test "a difference of exactly the deadband moves it, as at 10:00 here" with scen
     2027-02-06T23:00:00-07:00      320.883        -60.663    0.00  stowed        free
     """
   with_tool(() => {
-    expect run_command("{golden} --from 2027-02-06 --to 2027-02-06 --step 1h --deadband 13.96")
+    expect run_command("{hillside} --from 2027-02-06 --to 2027-02-06 --step 1h --deadband 13.96")
       == CommandResult { stdout: "{expected}\n" }
   })
 }
@@ -559,7 +540,7 @@ test "the first line has the usual angle, and waiting carries on over midnight" 
     2027-06-22T22:00:00+00:00      272.722         23.324   42.14  tracking      free
     """
   with_tool(() => {
-    expect run_command("{golden} {arctic} --to 2027-06-22 --step 2h --deadband 20")
+    expect run_command("{hillside} {arctic} --to 2027-06-22 --step 2h --deadband 20")
       == CommandResult { stdout: "{expected}\n" }
   })
 }
@@ -581,13 +562,10 @@ test "a deadband of 0 gives the usual angles" with scenarios {
     2027-12-21T22:00:00-07:00      294.069        -60.088    0.00  stowed        free
     """
   with_tool(() => {
-    expect run_command("{golden} --from 2027-12-21 --to 2027-12-21 --step 2h --deadband 0")
+    expect run_command("{hillside} --from 2027-12-21 --to 2027-12-21 --step 2h --deadband 0")
       == CommandResult { stdout: "{expected}\n" }
   })
 }
-
-const linked =
-  survey_heading + "A1,0,101.2\nA2,5.5,101.05\nA3,11,100.6\nB,16.8,100.55\nB,22,100.9\n"
 
 test "each of a survey's drives waits or moves by itself" with scenarios {
   expected = """
@@ -661,7 +639,7 @@ test "one drive waits as it does in its column" with scenarios {
 
 test "a move that shade forces is large enough to let the motor rest" with scenarios {
   with_tool(() => {
-    starts = read_table(run_command("{golden} --step 1m --deadband 5")).moves()[1..]
+    starts = read_table(run_command("{hillside} --step 1m --deadband 5")).moves()[1..]
     evening = starts.filter(line => line >= "2027-06-21T18:48")
     expect evening[0].starts_with("2027-06-21T18:48") and evening[0].contains(" 52.14 ")
     expect evening[1].starts_with("2027-06-21T18:53")
@@ -690,7 +668,7 @@ test "such a move ends where the row lies parallel to the ground" with scenarios
     2027-06-21T20:45:00-06:00      304.050         -2.896    0.00  stowed        free
     """
   with_tool(() => {
-    expect read_table(run_command("{golden} --step 15m --deadband 12")).moves().join("\n")
+    expect read_table(run_command("{hillside} --step 15m --deadband 12")).moves().join("\n")
       == expected
   })
 }
@@ -704,7 +682,7 @@ test "or at a stop that comes first" with scenarios {
     2027-06-21T19:40:00-06:00      293.894          8.139   15.00  backtracking  pinned
     """
   with_tool(() => {
-    expect read_table(run_command("{golden} --min-angle 15 --step 20m --deadband 15"))
+    expect read_table(run_command("{hillside} --min-angle 15 --step 20m --deadband 15"))
         .moves()
         .join("\n")
       == expected
@@ -808,12 +786,6 @@ fn random_survey_request(edit rng: Rng) -> Request {
   }
 }
 
-fn Request.survey_arguments(self) -> Text {
-  @arguments()
-    .replace("--spacing {@layout.spacing}", "--survey rows.csv")
-    .replace("--slope-across {@layout.slope_across} ", "")
-}
-
 fn Request.gap(self, left: Axle, right: Axle) -> rows.Layout {
   level = rows.Layout { ..@layout, spacing: F64(right.position - left.position) / 100.0 }
   slope = ray_model.ground_angle(level, F64(left.height - right.height) / 100.0)
@@ -858,7 +830,7 @@ test "a survey's tables keep the rules, and no row shades the next at their two 
     write_file("rows.csv", survey_text(shuffled))
     whole = table_for(request.survey_arguments())
     expect whole.drives == names
-    expect whole.steps() == table_for(request.arguments()).steps()
+    expect whole.steps() == table_for(request.even_ground_arguments()).steps()
     check_neighbours(request.site, gaps, whole)
 
     singles = names.map(name => table_for("{request.survey_arguments()} --drive {name}"))
@@ -935,7 +907,7 @@ test "if all the gaps are alike, each drive gets the table for even ground" (see
   with_tool(() => {
     write_file("rows.csv", survey_text(axles.reversed()))
     for option in ["", "--deadband {band}"] {
-      expected = run_command("{even.arguments()} {option}")
+      expected = run_command("{even.even_ground_arguments()} {option}")
       expect expected.exit_code == 0
       for name in Set.of(axles.map(axle => axle.drive)) {
         expect run_command("{request.survey_arguments()} --drive {name} {option}") == expected
@@ -978,7 +950,7 @@ test "on any even ground, a drive waits, moves or carries on as traced rays say 
   request = random_request(edit rng, "UTC", Zone.new_utc(), day)
   band = random_deadband(edit rng)
   with_tool(() => {
-    _ = checked_waits(request, request.arguments(), [request.layout], band)
+    _ = checked_waits(request, request.even_ground_arguments(), [request.layout], band)
   })
 }
 
