@@ -786,31 +786,39 @@ fn random_survey_request(edit rng: Rng) -> Request {
   }
 }
 
-fn Request.gap(self, left: Axle, right: Axle) -> rows.Layout {
+// The ground between two rows that are neighbours.
+data Gap { left_drive: Text, right_drive: Text, layout: rows.Layout }
+
+// Returns the gaps between rows that are given from left to right.
+fn Request.gaps(self, axles: [Axle]) -> List<Gap> {
+  List.filled_by(axles.size - 1, at => @gap_between(axles[at], axles[at + 1]))
+}
+
+fn Request.gap_between(self, left: Axle, right: Axle) -> Gap {
   level = rows.Layout { ..@layout, spacing: F64(right.position - left.position) / 100.0 }
   slope = ray_model.ground_angle(level, F64(left.height - right.height) / 100.0)
   units = (100.0 * slope).round().to_int() else panic("that's a slope")
-  rows.Layout { ..level, slope_across: rows.Hundredths.units(units) }
+  Gap {
+    left_drive: left.drive,
+    right_drive: right.drive,
+    layout: rows.Layout { ..level, slope_across: rows.Hundredths.units(units) },
+  }
 }
 
-// Returns each gap, after the names of the drives on its left and right.
-fn Request.gaps(self, axles: [Axle]) -> List<(Text, Text, rows.Layout)> {
-  List.filled_by(
-    axles.size - 1,
-    at => (axles[at].drive, axles[at + 1].drive, @gap(axles[at], axles[at + 1])),
-  )
+fn layouts_beside(drive: Str, gaps: [Gap]) -> List<rows.Layout> {
+  gaps.filter(gap => gap.left_drive == drive or gap.right_drive == drive).map(gap => gap.layout)
 }
 
 fn table_for(arguments: Str) -> Table { read_table(run_command(arguments)) }
 
 // Checks that no row of a whole survey's table shades the next, at their two angles.
-fn check_neighbours(site: sun.Site, gaps: [(Text, Text, rows.Layout)], whole: Table) {
-  for (left, right, gap) in gaps {
-    (on_left, on_right) = (whole.angles_of(left), whole.angles_of(right))
+fn check_neighbours(site: sun.Site, gaps: [Gap], whole: Table) {
+  for gap in gaps {
+    (on_left, on_right) = (whole.angles_of(gap.left_drive), whole.angles_of(gap.right_drive))
     for index, line in whole.lines {
       position = line.sun_over(site)
       if position.elevation < 0 { continue }
-      expect ray_model.overlap(gap, position, F64(on_left[index]), F64(on_right[index]))
+      expect ray_model.overlap(gap.layout, position, F64(on_left[index]), F64(on_right[index]))
         < ray_model.tie
     }
   }
@@ -838,8 +846,7 @@ test "a survey's tables keep the rules, and no row shades the next at their two 
       single = singles[index]
       expect single.steps() == whole.steps() and single.angles() == whole.angles_of(name)
 
-      own = gaps.filter(((left, right, _)) => left == name or right == name).map(gap => gap.2)
-      motor = drive.Drive { name, stops: request.stops, gaps: own }
+      motor = drive.Drive { name, stops: request.stops, gaps: layouts_beside(name, gaps) }
       for line in single.lines {
         ray_model.check_drive(motor, line.sun_over(request.site), line.command(), stride: 5)
       }
@@ -902,7 +909,7 @@ test "if all the gaps are alike, each drive gets the table for even ground" (see
   var rng = random.new(seed)
   request = random_survey_request(edit rng)
   axles = random_axles(edit rng, is_even: true)
-  even = Request { ..request, layout: request.gap(axles[0], axles[1]) }
+  even = Request { ..request, layout: request.gap_between(axles[0], axles[1]).layout }
   band = random_deadband(edit rng)
   with_tool(() => {
     write_file("rows.csv", survey_text(axles.reversed()))
@@ -969,8 +976,8 @@ test "so does each drive of a survey, and no row shades the next at their two an
     check_neighbours(request.site, gaps, whole)
 
     for name in whole.drives {
-      own = gaps.filter(((left, right, _)) => left == name or right == name).map(gap => gap.2)
-      single = checked_waits(request, "{arguments} --drive {name}", own, band)
+      single =
+        checked_waits(request, "{arguments} --drive {name}", layouts_beside(name, gaps), band)
       expect single.angles() == whole.angles_of(name)
     }
   })
