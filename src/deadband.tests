@@ -21,44 +21,44 @@ test "a drive waits until its usual angle is the whole deadband away, on either 
   expect on_flat(east(45), -45.01, each(0, 0.01)) == "-45.00 tracking free"
 }
 
-test "it takes its usual angle on the first line, and to stow" {
+test "a drive takes its usual angle on the first line, and to stow" {
   expect on_flat(east(45), none, 90) == "-45.00 tracking free"
   expect on_flat(west(-0.001), 0.01, 90) == "0.00 stowed free"
 }
 
-test "it's pinned or free by the angle where it waits" {
+test "a drive is pinned or free by the angle where it waits" {
   expect on_flat(west(30), 59.99, 5) == "59.99 tracking free"
   expect on_flat(east(32), -60, 5) == "-60.00 tracking pinned"
 }
 
-test "while backtracking, it waits on the clear side of its usual angle, and not on the other" {
+test "a backtracking drive waits on the clear side of its usual angle, and not on the other" {
   expect on_flat(west(14), 14.92, 5) == "14.92 backtracking free"
   expect on_flat(west(14), 14.94, 5) == "9.94 backtracking free"
 }
 
-test "it only carries on past its usual angle if shade is all that moves it" {
+test "a drive only carries on past its usual angle if shade is all that moves it" {
   expect on_flat(west(14), 19.92, 5) == "9.94 backtracking free"
   expect on_flat(west(14), each(14.93, 19.93), 5) == "14.93 backtracking free"
   expect on_flat(west(14), 14.94, 0.01) == "14.93 backtracking free"
   expect on_flat(west(14), 14.94, 0.02) == "14.92 backtracking free"
 }
 
-test "it carries on no further than the ground's slope, or a stop" {
+test "a drive carries on no further than the ground's slope, or a stop" {
   expect on_flat(west(14), 15, 90) == "0.00 backtracking free"
   expect on_flat(east(14), -15, 90) == "0.00 backtracking free"
   expect summary(on_even_ground(flat, Stops { low: 12, high: 60 }, west(14), 15, 5))
     == "12.00 backtracking pinned"
 }
 
-test "it takes its usual angle if carrying on would take it back into shade" {
+test "a drive takes its usual angle if carrying on would take it back into shade" {
   expect on_flat(west(14), -50, 70) == "14.93 backtracking free"  // At -50, its back is lit.
 }
 
-test "it doesn't wait on a stop where it would shade" {
+test "a drive doesn't wait on a stop where it would shade" {
   expect on_flat(west(29), 60, 20) == "26.85 backtracking free"  // 61 - acos(2 sin 29) - 19.99
 }
 
-test "it leaves the stowed angle at sunrise if that would shade" {
+test "a drive leaves the stowed angle at sunrise if that would shade" {
   layout = Layout { ..flat, slope_across: 5 }
   expect summary(on_even_ground(layout, wide_stops, east(5), 0, 20)) == "5.00 backtracking free"
 }

@@ -11,7 +11,7 @@ test "a zone is a name or an offset" {
   expect shown("UTC", "2027-06-21T18:00:00Z") == "2027-06-21T18:00:00+00:00"
 }
 
-test "anything else is refused" {
+test "a zone that's neither a name nor an offset is refused" {
   text = each("", "Mars/Olympus", "7", "-7", "07:00", "+24:00", "+05:60", "+05:30:15", "UTC+2")
   expect parse_zone(text) is none
 }

@@ -92,7 +92,7 @@ fn check_table(request: Request) {
   }
 }
 
-test "every printed line keeps the rules, by a traced ray" (
+test "every printed line on even ground keeps the rules, by a traced ray" (
   site: sun.Site,
   farm: Farm,
   one_stop: rows.Angle,
@@ -128,7 +128,7 @@ fn random_request(edit rng: Rng, zone_name: Str, clocks: Zone, day: time.Date) -
   }
 }
 
-test "so does a table around a clock change, in any zone" (seed: Int) with scenarios {
+test "a table around a clock change keeps the rules, in any zone" (seed: Int) with scenarios {
   var rng = random.new(seed)
   name = rng.choice(tzdata.names()) else panic("there are zones")
   clocks = tzdata.load(name) else panic("that's a zone")
@@ -137,7 +137,7 @@ test "so does a table around a clock change, in any zone" (seed: Int) with scena
   with_tool(() => check_table(request))
 }
 
-test "so does a table at any fixed offset, in any year" (seed: Int) with scenarios {
+test "a table at any fixed offset keeps the rules, in any year" (seed: Int) with scenarios {
   var rng = random.new(seed)
   minutes = rng.between(-1439, 1439)
   sign = if minutes < 0 { "-" } else { "+" }
@@ -189,7 +189,7 @@ test "a slope that's left out isn't taken to be flat" with scenarios {
   })
 }
 
-test "nor has any other required option a default" with scenarios {
+test "each required option is asked for if it's left out" with scenarios {
   words = hillside.words().list()
   with_tool(() => {
     for at in 0..words.size by 2 {
@@ -318,7 +318,8 @@ test "a survey that's cut short in its last row gets its table, and a warning" w
   })
 }
 
-test "so does one drive's table, and blank lines count toward the line's number" with scenarios {
+test "with --drive, a survey that's cut short gets a warning that counts blank lines"
+    with scenarios {
   expected = """
     time                       sun_azimuth  sun_elevation   angle  mark          drive
     2027-03-20T00:00:00-06:00      334.213        -47.536    0.00  stowed        free
@@ -374,7 +375,7 @@ test "a survey can't be given with an option that it replaces" with scenarios {
   })
 }
 
-test "one drive's table has the usual six columns" with scenarios {
+test "one drive's table has the same six columns as even ground's" with scenarios {
   expected = """
     time                       sun_azimuth  sun_elevation   angle  mark          drive
     2027-12-21T00:00:00-07:00        1.175        -73.692    0.00  stowed        free
@@ -476,7 +477,7 @@ test "with a deadband, a drive makes fewer and larger moves" with scenarios {
   })
 }
 
-test "a difference of exactly the deadband moves it, as at 10:00 here" with scenarios {
+test "a difference of exactly the deadband moves a drive, as at 10:00 here" with scenarios {
   expected = """
     time                       sun_azimuth  sun_elevation   angle  mark          drive
     2027-02-06T00:00:00-07:00      351.352        -65.711    0.00  stowed        free
@@ -510,7 +511,7 @@ test "a difference of exactly the deadband moves it, as at 10:00 here" with scen
   })
 }
 
-test "the first line has the usual angle, and waiting carries on over midnight" with scenarios {
+test "the first line has the usual angle, and waiting lasts over midnight" with scenarios {
   arctic = "--latitude 82.5 --longitude -60 --zone UTC --slope-along 0 --slope-across 0 --spacing 9"
   expected = """
     time                       sun_azimuth  sun_elevation   angle  mark          drive
@@ -601,7 +602,7 @@ test "each of a survey's drives waits or moves by itself" with scenarios {
   })
 }
 
-test "one drive waits as it does in its column" with scenarios {
+test "with --drive, a drive waits as it does in its column of the whole survey" with scenarios {
   expected = """
     time                       sun_azimuth  sun_elevation   angle  mark          drive
     2027-05-07T00:00:00-06:00      343.785        -31.939    0.00  stowed        free
@@ -647,7 +648,7 @@ test "a move that shade forces is large enough to let the motor rest" with scena
   })
 }
 
-test "such a move ends where the row lies parallel to the ground" with scenarios {
+test "a move that shade forces ends where the row lies parallel to the ground" with scenarios {
   expected = """
     2027-06-21T00:00:00-06:00      344.169        -25.166    0.00  stowed        free
     2027-06-21T06:15:00-06:00       64.589          6.396    5.00  backtracking  free
@@ -673,7 +674,7 @@ test "such a move ends where the row lies parallel to the ground" with scenarios
   })
 }
 
-test "or at a stop that comes first" with scenarios {
+test "a move that shade forces ends at a stop that comes before the ground's slope" with scenarios {
   expected = """
     2027-06-21T00:00:00-06:00      344.169        -25.166   15.00  stowed        pinned
     2027-06-21T15:20:00-06:00      250.988         56.806   31.56  tracking      free
@@ -689,7 +690,8 @@ test "or at a stop that comes first" with scenarios {
   })
 }
 
-test "in a survey, it ends at the first slope of the drive's own gaps" with scenarios {
+test "in a survey, a move that shade forces ends at the first slope of the drive's own gaps"
+    with scenarios {
   expected = """
     2027-03-20T00:00:00-06:00      334.213        -47.536  stowed          0.00    0.00    0.00    0.00
     2027-03-20T07:20:00-06:00       91.972          2.455  backtracking    1.56    1.56    0.00    0.00
@@ -717,7 +719,8 @@ test "in a survey, it ends at the first slope of the drive's own gaps" with scen
   })
 }
 
-test "a drive of two rows goes from one of its slopes to the next" with scenarios {
+test "moves that shade forces take a drive of two rows from one of its slopes to the next"
+    with scenarios {
   expected = """
     2027-06-21T00:00:00-06:00      344.169        -25.166    0.00  stowed        free
     2027-06-21T06:20:00-06:00       65.340          7.253  -10.50  backtracking  free
@@ -961,8 +964,9 @@ test "on any even ground, a drive waits, moves or carries on as traced rays say 
   })
 }
 
-test "so does each drive of a survey, and no row shades the next at their two angles" (seed: Int)
-    with scenarios {
+test "a survey's drives wait, move or carry on as traced rays say, and shade no neighbour" (
+  seed: Int,
+) with scenarios {
   var rng = random.new(seed)
   request = random_survey_request(edit rng)
   axles = random_axles(edit rng, is_even: false)
