@@ -1,17 +1,12 @@
 // These tests run the real main on a simulated machine.
-import random { Rng }
-import time
-import tzdata
-import zone { Zone }
-import server/scenarios { CommandResult, run_command, start_command, write_file }
-import ./clock_model { first_moment_of, moment_named, on_the_clock }
+import server/scenarios { CommandResult, run_command, start_command }
 import ./end_to_end/runs {
   hillside, linked, refused, rolling, run_survey, survey_heading, surveyed, warning_for,
 }
-import ./end_to_end/tables { Table, read_table }
-import ./ray_model { Farm }
+import ./end_to_end/tables { read_table }
 
-fn with_tool(scene: fn()) { scenarios.run(main, autostart: false, scene) }
+// The tests in end_to_end/ use this too, since only this file can name main.
+pub fn with_tool(scene: fn()) { scenarios.run(main, autostart: false, scene) }
 
 test "a summer day on a hillside in Colorado" with scenarios {
   expected = """
@@ -37,115 +32,6 @@ test "the panels stay stowed through a polar night, and never stow under a midni
     expect run_command("{svalbard} --from 2027-12-21 --to 2027-12-21").stdout.count("stowed") == 24
     expect run_command(svalbard).stdout.count("tracking") == 24
   })
-}
-
-type DayOfYear = Int where 0 <= it < 365
-type Minutes = Int where 20 <= it <= 300
-
-// What a user asks for, and the clocks that the zone's name should stand for.
-data Request {
-  site: sun.Site,
-  zone_name: Text,
-  clocks: Zone,
-  layout: rows.Layout,
-  stops: drive.Stops,
-  first_day: time.Date,
-  days: Int,
-  step: Duration,
-}
-
-fn days_after(date: time.Date, days: Int) -> time.Date {
-  date.plus_days(days) else panic("that's a date")
-}
-
-fn Request.even_ground_arguments(self) -> Text {
-  "{@shared_arguments()} --spacing {@layout.spacing} --slope-across {@layout.slope_across}"
-}
-
-fn Request.survey_arguments(self) -> Text { "{@shared_arguments()} --survey rows.csv" }
-
-fn Request.shared_arguments(self) -> Text {
-  [
-    "--latitude {@site.latitude} --longitude {@site.longitude} --zone {@zone_name}",
-    "--azimuth {@layout.azimuth} --slope-along {@layout.slope_along} --width {@layout.width}",
-    "--min-angle {@stops.low} --max-angle {@stops.high}",
-    "--from {@first_day} --to {days_after(@first_day, @days - 1)} --step {@step.seconds()}s",
-  ].join(" ")
-}
-
-// Runs the tool, reads its table back, and checks every line against the clock and ray models.
-fn check_table(request: Request) {
-  lines = read_table(run_command(request.even_ground_arguments())).lines
-  start = first_moment_of(request.clocks, request.first_day)
-  end = first_moment_of(request.clocks, days_after(request.first_day, request.days))
-  expect lines.size == (end - start).seconds().ceil_div(request.step.seconds())
-  for index, line in lines {
-    moment = start + request.step * index
-    expect moment_named(line.step.time) == moment
-    expect time.parse("{line.step.time[..19]}Z") == on_the_clock(request.clocks, moment)
-
-    position = sun.position(request.site, moment)
-    expect line.step.azimuth == position.azimuth.text()
-    expect line.step.elevation == position.elevation.text()
-
-    ray_model.check_command(request.layout, request.stops, position, line.command(), stride: 2)
-  }
-}
-
-test "every printed line on even ground keeps the rules, by a traced ray" (
-  site: sun.Site,
-  farm: Farm,
-  one_stop: rows.Angle,
-  other_stop: rows.Angle,
-  day: DayOfYear,
-  minutes: Minutes,
-) with scenarios {
-  request = Request {
-    site,
-    zone_name: "UTC",
-    clocks: Zone.new_utc(),
-    layout: farm.layout(),
-    stops: drive.Stops { low: min(one_stop, other_stop), high: max(one_stop, other_stop) },
-    first_day: days_after(time.Date { year: 2027, month: 1, day: 1 }, day),
-    days: 2,
-    step: 1m * minutes,
-  }
-
-  with_tool(() => check_table(request))
-}
-
-// Its range has the given day in it, or ends just before it.
-fn random_request(edit rng: Rng, zone_name: Str, clocks: Zone, day: time.Date) -> Request {
-  Request {
-    site: sun.Site { latitude: 180.0 * rng.float() - 90.0, longitude: 360.0 * rng.float() - 180.0 },
-    zone_name,
-    clocks,
-    layout: ray_model.random_layout(edit rng),
-    stops: ray_model.random_stops(edit rng),
-    first_day: days_after(day, -rng.between(0, 1)),
-    days: rng.between(1, 3),
-    step: if rng.chance(0.5) { 30m * rng.between(1, 4) } else { 1s * rng.between(1200, 18_000) },
-  }
-}
-
-test "a table around a clock change keeps the rules, in any zone" (seed: Int) with scenarios {
-  var rng = random.new(seed)
-  name = rng.choice(tzdata.names()) else panic("there are zones")
-  clocks = tzdata.load(name) else panic("that's a zone")
-  change = rng.choice(clock_model.changes(clocks)) else Moment.epoch()  // Some never change.
-  request = random_request(edit rng, name, clocks, time.date(on_the_clock(clocks, change)))
-  with_tool(() => check_table(request))
-}
-
-test "a table at any fixed offset keeps the rules, in any year" (seed: Int) with scenarios {
-  var rng = random.new(seed)
-  minutes = rng.between(-1439, 1439)
-  sign = if minutes < 0 { "-" } else { "+" }
-  name = "{sign}{(minutes.abs() / 60).zero_pad(2)}:{(minutes.abs() % 60).zero_pad(2)}"
-  clocks = Zone.from_changes(zone.Offset { seconds: 60 * minutes, name: "" }, [])
-  day = days_after(time.Date { year: 1, month: 1, day: 2 }, rng.below(9997 * 365))
-  request = random_request(edit rng, name, clocks, day)
-  with_tool(() => check_table(request))
 }
 
 table Mistake   | arguments: Str       | message: Str {
@@ -745,244 +631,5 @@ test "moves that shade forces take a drive of two rows from one of its slopes to
   changes = "--from 2027-06-21 --to 2027-06-21 --step 20m --drive B --deadband 10"
   with_tool(() => {
     expect read_table(run_survey(linked, changes)).moves().join("\n") == expected
-  })
-}
-
-// A row of a generated survey, in whole centimetres.
-data Axle { drive: Text, position: Int, height: Int }
-
-fn metres(centimetres: Int) -> Text { rows.Hundredths.units(centimetres).text() }
-
-fn survey_text(axles: [Axle]) -> Text {
-  lines = axles.map(axle => "{axle.drive},{metres(axle.position)},{metres(axle.height)}\n")
-  survey_heading + lines.join("")
-}
-
-// Returns rows from left to right, with a zero that may be as far off as a map grid's.
-fn random_axles(edit rng: Rng, is_even: Bool) -> List<Axle> {
-  var position = rng.between(-1000, 1000) * rng.between(0, 500_001)
-  var height = rng.between(-900, 90_000)
-  var axles = List<Axle>(), spacing = 0, fall = 0
-  for index in 0..rng.between(2, 8) {
-    if index == 0 or not is_even {
-      (spacing, fall) = (rng.between(221, 700), rng.between(-150, 150))
-    }
-
-    name = rng.choice(["A", "a", "B", "7", "a-long.name"]) else panic("there are names")
-    axles.push(Axle { drive: name, position, height })
-    position += spacing
-    height -= fall
-  }
-
-  axles
-}
-
-// Its rows are 2.2 wide, and its stops let them lie parallel to any gap from random_axles.
-fn random_survey_request(edit rng: Rng) -> Request {
-  day = days_after(time.Date { year: 2027, month: 1, day: 2 }, rng.below(365))
-  request = random_request(edit rng, "UTC", Zone.new_utc(), day)
-  Request {
-    ..request,
-    layout: rows.Layout { ..request.layout, spacing: 5.0, width: 2.2 },
-    stops: drive.Stops { low: min(request.stops.low, -35), high: max(request.stops.high, 35) },
-    days: 1,
-  }
-}
-
-// The ground between two rows that are neighbours.
-data Gap { left_drive: Text, right_drive: Text, layout: rows.Layout }
-
-// Returns the gaps between rows that are given from left to right.
-fn Request.gaps(self, axles: [Axle]) -> List<Gap> {
-  List.filled_by(axles.size - 1, at => @gap_between(axles[at], axles[at + 1]))
-}
-
-fn Request.gap_between(self, left: Axle, right: Axle) -> Gap {
-  level = rows.Layout { ..@layout, spacing: F64(right.position - left.position) / 100.0 }
-  slope = ray_model.ground_angle(level, F64(left.height - right.height) / 100.0)
-  units = (100.0 * slope).round().to_int() else panic("that's a slope")
-  Gap {
-    left_drive: left.drive,
-    right_drive: right.drive,
-    layout: rows.Layout { ..level, slope_across: rows.Hundredths.units(units) },
-  }
-}
-
-fn layouts_beside(drive: Str, gaps: [Gap]) -> List<rows.Layout> {
-  gaps.filter(gap => gap.left_drive == drive or gap.right_drive == drive).map(gap => gap.layout)
-}
-
-fn table_for(arguments: Str) -> Table { read_table(run_command(arguments)) }
-
-// Checks that no row of a whole survey's table shades the next, at their two angles.
-fn check_neighbours(site: sun.Site, gaps: [Gap], whole: Table) {
-  for gap in gaps {
-    (on_left, on_right) = (whole.angles_of(gap.left_drive), whole.angles_of(gap.right_drive))
-    for index, line in whole.lines {
-      position = line.sun_over(site)
-      if position.elevation < 0 { continue }
-      expect ray_model.overlap(gap.layout, position, F64(on_left[index]), F64(on_right[index]))
-        < ray_model.tie
-    }
-  }
-}
-
-test "a survey's tables keep the rules, and no row shades the next at their two angles" (seed: Int)
-    with scenarios {
-  var rng = random.new(seed)
-  request = random_survey_request(edit rng)
-  axles = random_axles(edit rng, is_even: false)
-  var shuffled = copy axles
-  rng.shuffle(edit shuffled)
-  names = Set.of(shuffled.map(axle => axle.drive)).keys()
-  gaps = request.gaps(axles)
-
-  with_tool(() => {
-    write_file("rows.csv", survey_text(shuffled))
-    whole = table_for(request.survey_arguments())
-    expect whole.drives == names
-    expect whole.steps() == table_for(request.even_ground_arguments()).steps()
-    check_neighbours(request.site, gaps, whole)
-
-    singles = names.map(name => table_for("{request.survey_arguments()} --drive {name}"))
-    for index, name in names {
-      single = singles[index]
-      expect single.steps() == whole.steps() and single.angles() == whole.angles_of(name)
-
-      motor = drive.Drive { name, stops: request.stops, gaps: layouts_beside(name, gaps) }
-      for line in single.lines {
-        ray_model.check_drive(motor, line.sun_over(request.site), line.command(), stride: 5)
-      }
-    }
-
-    for index, line in whole.lines {
-      marks = singles.map(single => single.lines[index].mark)
-      expect line.mark == if marks.has(:backtracking) { drive.Mark.backtracking } else { marks[0] }
-    }
-  })
-}
-
-// Returns the survey as a spreadsheet might write it, with blank lines and spaces here and there.
-fn untidy(edit rng: Rng, survey: Str) -> Text {
-  var text = ""
-  for line in survey.lines() {
-    ending = if rng.chance(0.5) { "\r\n" } else { "\n" }
-    if rng.chance(0.3) { text.add(" ,\t,{ending}") }
-    text.add("{" ".repeat(rng.below(2))}{line}{" ".repeat(rng.below(2))}{ending}")
-  }
-
-  text
-}
-
-test "wherever a survey is cut, its table has a warning or comes from whole lines" (seed: Int)
-    with scenarios {
-  var rng = random.new(seed)
-  axles = random_axles(edit rng, is_even: false)
-  text = untidy(edit rng, survey_text(axles))
-  changes = if rng.chance(0.5) { "--step 9h" } else { "--step 9h --drive {axles[1].drive}" }
-  sizes = List.filled_by(8, _ => rng.between(0, text.size)) + [text.size - 1, text.size]
-  with_tool(() => {
-    for size in sizes {
-      kept = text[..size]
-      unfinished = kept.split('\n').last() else panic("there's always a last part")
-      run = run_survey(kept, changes)
-      if unfinished.replace(",", "").is_blank() {
-        expect run == run_survey(kept.trim_suffix(unfinished), changes)
-        expect run.exit_code == 2 or run.stderr == ""
-        continue
-      }
-
-      // Only the warning sets it apart from a file that has that line break.
-      finished = run_survey("{kept}\n", changes)
-      if finished.exit_code == 0 {
-        expect run == CommandResult { ..finished, stderr: warning_for(kept.count("\n") + 1) }
-      } else {
-        expect run == finished and finished.stderr.lines().size == 1
-      }
-    }
-  })
-}
-
-fn random_deadband(edit rng: Rng) -> rows.Hundredths {
-  rows.Hundredths.units(rng.between(0, if rng.chance(0.5) { 2000 } else { 9000 }))
-}
-
-test "if all the gaps are alike, each drive gets the table for even ground" (seed: Int)
-    with scenarios {
-  var rng = random.new(seed)
-  request = random_survey_request(edit rng)
-  axles = random_axles(edit rng, is_even: true)
-  even = Request { ..request, layout: request.gap_between(axles[0], axles[1]).layout }
-  band = random_deadband(edit rng)
-  with_tool(() => {
-    write_file("rows.csv", survey_text(axles.reversed()))
-    for option in ["", "--deadband {band}"] {
-      expected = run_command("{even.even_ground_arguments()} {option}")
-      expect expected.exit_code == 0
-      for name in Set.of(axles.map(axle => axle.drive)) {
-        expect run_command("{request.survey_arguments()} --drive {name} {option}") == expected
-      }
-    }
-  })
-}
-
-// Checks a drive's table with a deadband against its table without one, and returns the first.
-fn checked_waits(
-  request: Request,
-  arguments: Str,
-  gaps: [rows.Layout],
-  band: rows.Hundredths,
-) -> Table {
-  (plain, spared) = (table_for(arguments), table_for("{arguments} --deadband {band}"))
-  expect spared.drives == plain.drives
-  expect spared.steps() == plain.steps() and spared.marks() == plain.marks()
-
-  var previous: rows.Hundredths? = none
-  for index, line in plain.lines {
-    position = line.sun_over(request.site)
-    (usual, printed) = (line.command(), spared.lines[index].command())
-    ray_model.check_waiting(gaps, request.stops, position, usual, previous, band, printed.angle)
-
-    is_on_stop = printed.angle == request.stops.low or printed.angle == request.stops.high
-    expect printed == usual or printed.state.name == if is_on_stop { "pinned" } else { "free" }
-    expect printed.angle != usual.angle or printed == usual
-    previous = printed.angle
-  }
-
-  spared
-}
-
-test "on any even ground, a drive waits, moves or carries on as traced rays say it should" (
-  seed: Int,
-) with scenarios {
-  var rng = random.new(seed)
-  day = days_after(time.Date { year: 2027, month: 1, day: 2 }, rng.below(365))
-  request = random_request(edit rng, "UTC", Zone.new_utc(), day)
-  band = random_deadband(edit rng)
-  with_tool(() => {
-    _ = checked_waits(request, request.even_ground_arguments(), [request.layout], band)
-  })
-}
-
-test "a survey's drives wait, move or carry on as traced rays say, and shade no neighbour" (
-  seed: Int,
-) with scenarios {
-  var rng = random.new(seed)
-  request = random_survey_request(edit rng)
-  axles = random_axles(edit rng, is_even: false)
-  gaps = request.gaps(axles)
-  band = random_deadband(edit rng)
-  with_tool(() => {
-    write_file("rows.csv", survey_text(axles))
-    arguments = request.survey_arguments()
-    (plain, whole) = (table_for(arguments), table_for("{arguments} --deadband {band}"))
-    expect whole.steps() == plain.steps() and whole.marks() == plain.marks()
-    check_neighbours(request.site, gaps, whole)
-
-    for name in whole.drives {
-      single =
-        checked_waits(request, "{arguments} --drive {name}", layouts_beside(name, gaps), band)
-      expect single.angles() == whole.angles_of(name)
-    }
   })
 }
