@@ -308,3 +308,34 @@ test "moves that shade forces take a drive of two rows from one of its slopes to
     expect read_table(run_survey(linked, changes)).moves().join("\n") == expected
   })
 }
+
+test "a row that can't lie parallel to the ground shades on its stop, and says so" with scenarios {
+  changes = "--slope-across 0 --spacing 4 --min-angle 20 --max-angle 80 --step 70m --deadband 15"
+  expected = """
+    time                       sun_azimuth  sun_elevation   angle  mark          drive
+    2027-06-21T00:00:00-06:00      344.169        -25.166   20.00  stowed        pinned
+    2027-06-21T01:10:00-06:00        1.939        -26.800   20.00  stowed        pinned
+    2027-06-21T02:20:00-06:00       19.516        -24.285   20.00  stowed        pinned
+    2027-06-21T03:30:00-06:00       35.393        -18.064   20.00  stowed        pinned
+    2027-06-21T04:40:00-06:00       49.037         -9.014   20.00  stowed        pinned
+    2027-06-21T05:50:00-06:00       60.751          2.275   20.00  backtracking  shading
+    2027-06-21T07:00:00-06:00       71.203         14.336   20.00  backtracking  pinned
+    2027-06-21T08:10:00-06:00       81.219         27.355   20.00  backtracking  pinned
+    2027-06-21T09:20:00-06:00       91.911         40.751   20.00  tracking      pinned
+    2027-06-21T10:30:00-06:00      105.349         54.029   20.00  tracking      pinned
+    2027-06-21T11:40:00-06:00      126.931         66.144   20.00  tracking      pinned
+    2027-06-21T12:50:00-06:00      169.818         73.487   20.00  tracking      pinned
+    2027-06-21T14:00:00-06:00      220.927         69.684   20.00  tracking      pinned
+    2027-06-21T15:10:00-06:00      248.333         58.607   20.00  tracking      pinned
+    2027-06-21T16:20:00-06:00      263.749         45.565   44.18  tracking      free
+    2027-06-21T17:30:00-06:00      275.096         32.142   27.97  backtracking  free
+    2027-06-21T18:40:00-06:00      285.200         18.938   20.00  backtracking  shading
+    2027-06-21T19:50:00-06:00      295.392          6.417   20.00  backtracking  shading
+    2027-06-21T21:00:00-06:00      306.567         -5.249   20.00  stowed        pinned
+    2027-06-21T22:10:00-06:00      319.455        -15.093   20.00  stowed        pinned
+    2027-06-21T23:20:00-06:00      334.538        -22.438   20.00  stowed        pinned
+    """
+  with_tool(() => {
+    expect run_command("{hillside} {changes}") == CommandResult { stdout: "{expected}\n" }
+  })
+}

@@ -115,6 +115,34 @@ test "with --drive, a survey that's cut short gets a warning that counts blank l
   })
 }
 
+test "a survey whose last row ends in a bare CR gets its table, and a warning" with scenarios {
+  contents = "drive,position,height\r\neast,\t4400011.2,1500.1\r\nwest,4400000.1\t,1500\r\n"
+    + "mid,4400005.6,1500.45\r"
+  changes = "--latitude -31.95 --longitude 141.45 --zone Australia/Broken_Hill --azimuth 0 "
+    + "--slope-along 0 --from 2027-10-03 --to 2027-10-03 --step 100m"
+  expected = """
+    time                       sun_azimuth  sun_elevation  mark            east    west     mid
+    2027-10-03T00:00:00+09:30      177.249        -54.381  stowed          0.00    0.00    0.00
+    2027-10-03T01:40:00+09:30      139.662        -46.325  stowed          0.00    0.00    0.00
+    2027-10-03T04:20:00+10:30      116.059        -29.454  stowed          0.00    0.00    0.00
+    2027-10-03T06:00:00+10:30      100.345         -9.302  stowed          0.00    0.00    0.00
+    2027-10-03T07:40:00+10:30       87.013         11.917  backtracking   31.07    6.52    6.52
+    2027-10-03T09:20:00+10:30       72.060         32.709  tracking       55.98   55.98   55.98
+    2027-10-03T11:00:00+10:30       49.250         51.280  tracking       31.27   31.27   31.27
+    2027-10-03T12:40:00+10:30        7.077         61.708  tracking        3.79    3.79    3.79
+    2027-10-03T14:20:00+10:30      319.680         55.339  tracking      -24.10  -24.10  -24.10
+    2027-10-03T16:00:00+10:30      292.799         38.108  tracking      -49.61  -49.61  -49.61
+    2027-10-03T17:40:00+10:30      276.525         17.653  backtracking  -20.90  -55.47  -20.90
+    2027-10-03T19:20:00+10:30      263.124         -3.555  stowed          0.00    0.00    0.00
+    2027-10-03T21:00:00+10:30      248.422        -24.075  stowed          0.00    0.00    0.00
+    2027-10-03T22:40:00+10:30      227.619        -42.107  stowed          0.00    0.00    0.00
+    """
+  with_tool(() => {
+    expect run_survey(contents, changes)
+      == CommandResult { stdout: "{expected}\n", stderr: warning_for(4) }
+  })
+}
+
 test "a wrong survey is explained, and no table is printed" with scenarios {
   with_tool(() => {
     expect run_command(surveyed) == refused("\"rows.csv\": no such file or folder")
@@ -208,5 +236,23 @@ test "--drive has to name one of a sound survey's drives" with scenarios {
     expect run_command("{hillside} --drive A4") == refused("--drive needs --survey (see --help)")
     expect run_survey("{rolling}A6,23,100.9", "--drive A1")
       == refused("the gap between A5 at 22 and A6 at 23: its spacing has to be more than --width")
+  })
+}
+
+test "the leftmost wrong gap is the one refused, though --drive names a sound drive"
+    with scenarios {
+  contents = "{survey_heading}E,114,0\nD,113.3,0\nC,107.8,0\nB,102.3,0\nA,100.1,0\n"
+  with_tool(() => {
+    expect run_survey(contents, "--step 3h --drive C") == refused(
+      "the gap between A at 100.1 and B at 102.3: its spacing has to be more than --width"
+    )
+  })
+}
+
+test "a --drive that differs only in case is refused, with no warning of a cut" with scenarios {
+  contents = "{survey_heading}A1,0,101.20\nA2,5.5,101.05{each("\n", "")}"
+  with_tool(() => {
+    expect run_survey(contents, "--step 3h --drive a1")
+      == refused("the survey has no drive named a1")
   })
 }
