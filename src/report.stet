@@ -24,13 +24,15 @@ pub fn print(tracker: Tracker, steps: Schedule) fails io.Error {
   claim before Stdout.write(text) {
     spec done = Stdout.write.calls.size
     if done == 0 {
-      text == heading(tracker.subject).bytes + "\n"
+      text == heading(tracker.subject.columns()).bytes + "\n"
     } else {
       done <= steps.count()
         and commands_for.calls.size == done
         and last commands_for(_, position, _, _) returned commands
         and position == sun.position(tracker.site, steps.at(done - 1))
-        and text == line(tracker, steps.at(done - 1), position, commands).bytes + "\n"
+        and text
+          == line(tracker, tracker.subject.columns(), steps.at(done - 1), position, commands).bytes
+            + "\n"
     }
   }
 
@@ -51,26 +53,45 @@ pub fn print(tracker: Tracker, steps: Schedule) fails io.Error {
   // It fails just when output was lost.
   claim fails == (Stdout.flush returned :failed(_))
 
+  columns = tracker.subject.columns()
   io.with_stdout(add => {
-    add("{heading(tracker.subject)}\n")
+    add("{heading(columns)}\n")
     var commands = List<Command>()
     for index in 0..steps.count() {
       at = steps.at(index)
       position = sun.position(tracker.site, at)
       commands = commands_for(tracker.subject, position, commands, tracker.deadband)
-      add("{line(tracker, at, position, commands)}\n")
+      add("{line(tracker, columns, at, position, commands)}\n")
     }
   })
 }
 
-fn heading(subject: Subject) -> Text {
-  if subject is :every_drive(drives) {
-    names = drives.map(motor => motor.name)
-    return survey_columns("time", "sun_azimuth", "sun_elevation", "mark", drives, names)
-  }
+// A cell is padded with spaces to its column's width. One that's wider isn't cut.
+data Column { title: Text, width: Size, align: Alignment }
+type Alignment = left | right
 
-  columns("time", "sun_azimuth", "sun_elevation", "angle", "mark", "drive")
+const sun_columns: List<Column> = [
+  Column { title: "time", width: 25, align: :left },
+  Column { title: "sun_azimuth", width: 11, align: :right },
+  Column { title: "sun_elevation", width: 13, align: :right },
+]
+
+const angle_column = Column { title: "angle", width: 6, align: :right }
+const mark_column = Column { title: "mark", width: 12, align: :left }
+const state_column = Column { title: "drive", width: 0, align: :left }  // It ends its line.
+
+fn Subject.columns(self) -> List<Column> {
+  match self {
+    :even_ground(_, _) | :one_drive(_) => sun_columns + [angle_column, mark_column, state_column]
+    :every_drive(drives) => sun_columns + [mark_column] + drives.map(motor => column_for(motor))
+  }
 }
+
+fn column_for(motor: Drive) -> Column {
+  Column { ..angle_column, title: motor.name, width: max(angle_column.width, motor.name.size) }
+}
+
+fn heading(columns: [Column]) -> Text { lay_out(columns, columns.map(column => column.title)) }
 
 // Returns a command for each drive in the table. `previous` has those of the line before, if any.
 fn commands_for(
@@ -119,7 +140,13 @@ spec fn Subject.can_reach(self, commands: [Command]) -> Bool {
   }
 }
 
-fn line(tracker: Tracker, at: Moment, position: sun.Position, commands: [Command]) -> Text {
+fn line(
+  tracker: Tracker,
+  columns: [Column],
+  at: Moment,
+  position: sun.Position,
+  commands: [Command],
+) -> Text {
   spec time_text = local_time.format(tracker.clocks, at)
 
   // Split at its spaces, the line has the step's time, the sun and the commands, in the heading's
@@ -133,10 +160,87 @@ fn line(tracker: Tracker, at: Moment, position: sun.Position, commands: [Command
   // It's one line, so long as the time's text is.
   claim if is_one_line(time_text) { is_one_line(result) }
 
-  time = local_time.format(tracker.clocks, at)
+  proof {
+    a_number_is_a_word(position.azimuth.units, 3)
+    a_number_is_a_word(position.elevation.units, 3)
+  }
+
+  var cells: List<Text> = [
+    local_time.format(tracker.clocks, at),
+    position.azimuth.text(),
+    position.elevation.text(),
+  ]
+
   match tracker.subject {
-    :even_ground(_, _) | :one_drive(_) => command_line(time, position, commands[0])
-    :every_drive(drives) => survey_line(time, position, drives, commands)
+    :even_ground(_, _) | :one_drive(_) => cells.append(command_cells(commands[0]))
+    :every_drive(_) => cells.append(survey_cells(position, commands))
+  }
+
+  lay_out(columns, cells)
+}
+
+fn command_cells(command: Command) -> List<Text> {
+  claim words_in(result) == command_words(command) and are_unbroken(result)
+
+  proof {
+    a_number_is_a_word(command.angle.units, 2)
+    a_word_is_not_split(command.mark.name.bytes)
+    a_word_is_not_split(command.state.name.bytes)
+  }
+
+  [command.angle.text(), command.mark.name, command.state.name]
+}
+
+fn survey_cells(position: sun.Position, commands: [Command]) -> List<Text> {
+  claim words_in(result) == survey_words(position, commands) and are_unbroken(result)
+
+  mark = overall_mark(position, commands)
+  proof a_word_is_not_split(mark.name.bytes)
+  var cells: List<Text> = [mark.name]
+  for done, command in commands {
+    invariant words_in(cells)
+      == [mark.name.bytes] + commands[..done].map(it => fixed_point_text(it.angle.units, 2))
+    invariant are_unbroken(cells)
+
+    proof a_number_is_a_word(command.angle.units, 2)
+    cells.push(command.angle.text())
+  }
+
+  cells
+}
+
+fn overall_mark(position: sun.Position, commands: [Command]) -> Mark {
+  if position.elevation < 0 { return :stowed }
+  if commands.any(command => command.mark == :backtracking) { :backtracking } else { :tracking }
+}
+
+fn lay_out(columns: [Column], cells: [Text]) -> Text {
+  require cells.size == columns.size
+  claim result.bytes.word_list() == words_in(cells)
+  claim if are_unbroken(cells) { is_one_line(result) }
+
+  var text = ""
+  for index, cell in cells {
+    invariant text.bytes.word_list() == words_in(cells[..index])
+    invariant if index == 0 { text.is_empty() }
+    invariant if are_unbroken(cells) { is_one_line(text) }
+
+    proof spaces_separate_words(text, columns[index].pad(cell))
+    if index > 0 { text.add("  ") }
+    text.add(columns[index].pad(cell))
+  }
+
+  text
+}
+
+fn Column.pad(self, cell: Str) -> Text {
+  claim result.bytes.word_list() == cell.bytes.word_list()
+  claim if is_one_line(cell) { is_one_line(result) }
+
+  proof padding_adds_no_word(cell, @width)
+  match @align {
+    :left => cell.pad_end(@width)
+    :right => cell.pad_start(@width)
   }
 }
 
@@ -160,125 +264,4 @@ spec fn survey_words(position: sun.Position, commands: [Command]) -> [[u8]] {
   }
 
   [mark.name.bytes] + commands.map(command => fixed_point_text(command.angle.units, 2))
-}
-
-fn command_line(time: Str, position: sun.Position, command: Command) -> Text {
-  claim result.bytes.word_list() == sun_words(time, position) + command_words(command)
-  claim if is_one_line(time) { is_one_line(result) }
-
-  proof {
-    a_number_is_a_word(position.azimuth.units, 3)
-    a_number_is_a_word(position.elevation.units, 3)
-    a_number_is_a_word(command.angle.units, 2)
-    a_word_is_not_split(command.mark.name.bytes)
-    a_word_is_not_split(command.state.name.bytes)
-  }
-
-  columns(
-    time,
-    position.azimuth.text(),
-    position.elevation.text(),
-    command.angle.text(),
-    command.mark.name,
-    command.state.name,
-  )
-}
-
-fn columns(time: Str, azimuth: Str, elevation: Str, angle: Str, mark: Str, state: Str) -> Text {
-  claim result.bytes.word_list()
-    == time.bytes.word_list()
-      + azimuth.bytes.word_list()
-      + elevation.bytes.word_list()
-      + angle.bytes.word_list()
-      + mark.bytes.word_list()
-      + state.bytes.word_list()
-
-  claim if is_one_line(time)
-      and is_one_line(azimuth)
-      and is_one_line(elevation)
-      and is_one_line(angle)
-      and is_one_line(mark)
-      and is_one_line(state) {
-    is_one_line(result)
-  }
-
-  proof columns_stay_apart(time, azimuth, elevation, angle, mark, state)
-  numbers = "{azimuth.pad_start(11)}  {elevation.pad_start(13)}  {angle.pad_start(6)}"
-  "{time.pad_end(25)}  {numbers}  {mark.pad_end(12)}  {state}"
-}
-
-fn survey_line(time: Str, position: sun.Position, drives: [Drive], commands: [Command]) -> Text {
-  claim result.bytes.word_list() == sun_words(time, position) + survey_words(position, commands)
-  claim if is_one_line(time) { is_one_line(result) }
-
-  mark = overall_mark(position, commands)
-  angles = commands.map(command => command.angle.text())
-  proof {
-    a_number_is_a_word(position.azimuth.units, 3)
-    a_number_is_a_word(position.elevation.units, 3)
-    a_word_is_not_split(mark.name.bytes)
-  }
-
-  prove every index in 0..angles.size {
-    angles[index].bytes.word_list() == [angles[index].bytes] and is_one_line(angles[index])
-  } by {
-    a_number_is_a_word(commands[index].angle.units, 2)
-  }
-
-  survey_columns(
-    time,
-    position.azimuth.text(),
-    position.elevation.text(),
-    mark.name,
-    drives,
-    angles,
-  )
-}
-
-fn overall_mark(position: sun.Position, commands: [Command]) -> Mark {
-  if position.elevation < 0 { return :stowed }
-  if commands.any(command => command.mark == :backtracking) { :backtracking } else { :tracking }
-}
-
-fn survey_columns(
-  time: Str,
-  azimuth: Str,
-  elevation: Str,
-  mark: Str,
-  drives: [Drive],
-  cells: [Text],
-) -> Text {
-  require cells.size == drives.size
-  spec front_words = time.bytes.word_list()
-    + azimuth.bytes.word_list()
-    + elevation.bytes.word_list()
-    + mark.bytes.word_list()
-  spec are_words = every cell in cells { cell.bytes.word_list() == [cell.bytes] }
-  spec are_unbroken = is_one_line(time)
-    and is_one_line(azimuth)
-    and is_one_line(elevation)
-    and is_one_line(mark)
-    and every cell in cells { is_one_line(cell) }
-  claim if are_words {
-    result.bytes.word_list() == front_words + cells.map(cell => cell.bytes)
-  }
-
-  claim if are_unbroken { is_one_line(result) }
-
-  proof first_columns_stay_apart(time, azimuth, elevation, mark)
-  numbers = "{azimuth.pad_start(11)}  {elevation.pad_start(13)}"
-  var text = "{time.pad_end(25)}  {numbers}  {mark.pad_end(12)}"
-  for index, cell in cells {
-    invariant if are_words {
-      text.bytes.word_list() == front_words + cells[..index].map(done => done.bytes)
-    }
-
-    invariant if are_unbroken { is_one_line(text) }
-
-    width = max(6, drives[index].name.size)
-    proof another_column(text, cell, width)
-    text.add("  {cell.pad_start(width)}")
-  }
-
-  text
 }
