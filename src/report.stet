@@ -3,10 +3,10 @@ part proofs/words
 
 import io
 import zone { Zone }
-import ./deadband { Deadband }
+import ./deadband { Deadband, in_survey, on_even_ground }
 import ./drive { Command, Drive, Mark, Stops }
 import ./local_time
-import ./rows { Layout }
+import ./rows { Angle, Layout }
 import ./schedule { Schedule }
 import ./sun { Site }
 
@@ -27,8 +27,8 @@ pub fn print(tracker: Tracker, steps: Schedule) fails io.Error {
       text == heading(tracker.subject.columns()).bytes + "\n"
     } else {
       done <= steps.count()
-        and commands_for.calls.size == done
-        and last commands_for(_, position, _, _) returned commands
+        and Tracker.commands_for.calls.size == done
+        and last Tracker.commands_for(_, position, _) returned commands
         and position == sun.position(tracker.site, steps.at(done - 1))
         and text
           == line(tracker, tracker.subject.columns(), steps.at(done - 1), position, commands).bytes
@@ -36,14 +36,14 @@ pub fn print(tracker: Tracker, steps: Schedule) fails io.Error {
     }
   }
 
-  // Each line's commands follow on from those of the line before.
-  claim before commands_for(subject, _, previous, band) {
-    identical(subject, tracker.subject)
-      and band == tracker.deadband
-      and if commands_for.calls.size == 0 {
-        previous.is_empty()
+  // Each drive's command follows on from its own angle on the line before.
+  claim before Tracker.commands_for(asked, _, previous) {
+    identical(asked, tracker)
+      and if Tracker.commands_for.calls.size == 0 {
+        every angle in previous { angle is none }
       } else {
-        last commands_for returned commands and commands == previous
+        last Tracker.commands_for returned commands
+          and previous == commands.map(command => some(command.angle))
       }
   }
 
@@ -56,19 +56,72 @@ pub fn print(tracker: Tracker, steps: Schedule) fails io.Error {
   columns = tracker.subject.columns()
   io.with_stdout(add => {
     add("{heading(columns)}\n")
-    var commands = List<Command>()
+    var previous: List<Angle?> = List.filled(tracker.subject.drive_count(), none)
     for index in 0..steps.count() {
       at = steps.at(index)
       position = sun.position(tracker.site, at)
-      commands = commands_for(tracker.subject, position, commands, tracker.deadband)
+      commands = tracker.commands_for(position, previous)
       add("{line(tracker, columns, at, position, commands)}\n")
+      previous = commands.map(command => some(command.angle))
     }
   })
+}
+
+// Returns a command for each drive. `previous` has each one's angle on the line before, or none on
+// the first line.
+fn Tracker.commands_for(self, position: sun.Position, previous: [Angle?]) -> List<Command> {
+  proved require previous.size == @subject.drive_count()
+  proved require every index, angle in previous {
+    deadband.is_within(@subject.stops_of(index), angle)
+  }
+
+  claim result.size == previous.size
+  claim every index, command in result {
+    deadband.is_within(@subject.stops_of(index), command.angle)
+  }
+
+  claim every index, command in result {
+    command == match @subject {
+      :even_ground(layout, stops) =>
+        on_even_ground(layout, stops, position, previous[index], @deadband)
+      :one_drive(motor) => in_survey(motor, position, previous[index], @deadband)
+      :every_drive(drives) => in_survey(drives[index], position, previous[index], @deadband)
+    }
+  }
+
+  List.filled_by(previous.size, index => match @subject {
+    :even_ground(layout, stops) =>
+      on_even_ground(layout, stops, position, previous[index], @deadband)
+    :one_drive(motor) => in_survey(motor, position, previous[index], @deadband)
+    :every_drive(drives) => in_survey(drives[index], position, previous[index], @deadband)
+  })
+}
+
+// On even ground, all the rows turn as one drive.
+fn Subject.drive_count(self) -> Size {
+  claim result == if self is :every_drive(drives) { drives.size } else { 1 }
+
+  match self {
+    :even_ground(_, _) | :one_drive(_) => 1
+    :every_drive(drives) => drives.size
+  }
+}
+
+spec fn Subject.stops_of(self, index: Int) -> Stops {
+  require 0 <= index < @drive_count()
+
+  match self {
+    :even_ground(_, stops) => stops
+    :one_drive(motor) => motor.stops
+    :every_drive(drives) => drives[index].stops
+  }
 }
 
 // A cell is padded with spaces to its column's width. One that's wider isn't cut.
 data Column { title: Text, width: Size, align: Alignment }
 type Alignment = left | right
+
+const separator = "  "
 
 const sun_columns: List<Column> = [
   Column { title: "time", width: 25, align: :left },
@@ -93,53 +146,6 @@ fn column_for(motor: Drive) -> Column {
 
 fn heading(columns: [Column]) -> Text { lay_out(columns, columns.map(column => column.title)) }
 
-// Returns a command for each drive in the table. `previous` has those of the line before, if any.
-fn commands_for(
-  subject: Subject,
-  position: sun.Position,
-  previous: [Command],
-  band: Deadband,
-) -> List<Command> {
-  proved require subject.can_reach(previous)
-  claim subject.can_reach(result)
-
-  claim if subject is :even_ground(layout, stops) {
-    result == [deadband.on_even_ground(layout, stops, position, previous.first()?.angle, band)]
-  }
-
-  claim if subject is :one_drive(motor) {
-    result == [deadband.in_survey(motor, position, previous.first()?.angle, band)]
-  }
-
-  claim if subject is :every_drive(drives) {
-    result.size == drives.size and every index, motor in drives {
-      result[index] == deadband.in_survey(motor, position, previous.get(index)?.angle, band)
-    }
-  }
-
-  match subject {
-    :even_ground(layout, stops) => [
-      deadband.on_even_ground(layout, stops, position, previous.first()?.angle, band),
-    ]
-    :one_drive(motor) => [deadband.in_survey(motor, position, previous.first()?.angle, band)]
-    :every_drive(drives) => List.filled_by(
-      drives.size,
-      index => deadband.in_survey(drives[index], position, previous.get(index)?.angle, band),
-    )
-  }
-}
-
-// Whether each drive's command, if it has one, is within its stops.
-spec fn Subject.can_reach(self, commands: [Command]) -> Bool {
-  match self {
-    :even_ground(_, stops) => deadband.is_within(stops, commands.first()?.angle)
-    :one_drive(motor) => deadband.is_within(motor.stops, commands.first()?.angle)
-    :every_drive(drives) => every index, motor in drives {
-      deadband.is_within(motor.stops, commands.get(index)?.angle)
-    }
-  }
-}
-
 fn line(
   tracker: Tracker,
   columns: [Column],
@@ -147,6 +153,7 @@ fn line(
   position: sun.Position,
   commands: [Command],
 ) -> Text {
+  proved require commands.size == tracker.subject.drive_count()
   spec time_text = local_time.format(tracker.clocks, at)
 
   // Split at its spaces, the line has the step's time, the sun and the commands, in the heading's
@@ -171,10 +178,10 @@ fn line(
     position.elevation.text(),
   ]
 
-  match tracker.subject {
-    :even_ground(_, _) | :one_drive(_) => cells.append(command_cells(commands[0]))
-    :every_drive(_) => cells.append(survey_cells(position, commands))
-  }
+  cells.append(match tracker.subject {
+    :even_ground(_, _) | :one_drive(_) => commands.flat_map(command => command_cells(command))
+    :every_drive(_) => survey_cells(position, commands)
+  })
 
   lay_out(columns, cells)
 }
@@ -220,27 +227,37 @@ fn lay_out(columns: [Column], cells: [Text]) -> Text {
   claim if are_unbroken(cells) { is_one_line(result) }
 
   var text = ""
+  text.reserve(columns.sum(column => separator.size + max(column.width, column.title.size)))
   for index, cell in cells {
     invariant text.bytes.word_list() == words_in(cells[..index])
     invariant if index == 0 { text.is_empty() }
     invariant if are_unbroken(cells) { is_one_line(text) }
 
-    proof spaces_separate_words(text, columns[index].pad(cell))
-    if index > 0 { text.add("  ") }
-    text.add(columns[index].pad(cell))
+    proof {
+      padding_adds_no_word(cell, columns[index].width)
+      spaces_separate_words(text, columns[index].padded(cell))
+    }
+
+    if index > 0 { text.add(separator) }
+    columns[index].add_cell(edit text, cell)
   }
 
   text
 }
 
-fn Column.pad(self, cell: Str) -> Text {
-  claim result.bytes.word_list() == cell.bytes.word_list()
-  claim if is_one_line(cell) { is_one_line(result) }
+// Pads the cell where it's written, since a padded copy of each would slow a long table.
+fn Column.add_cell(self, edit text: Text, cell: Str) {
+  claim text.bytes == old text.bytes + @padded(cell)
 
-  proof padding_adds_no_word(cell, @width)
+  if @align == :left { text.add(cell) }
+  for _ in cell.char_count()..@width { text.push(' ') }
+  if @align == :right { text.add(cell) }
+}
+
+spec fn Column.padded(self, cell: [u8]) -> [u8] {
   match @align {
-    :left => cell.pad_end(@width)
-    :right => cell.pad_start(@width)
+    :left => cell.pad_end(@width, ' ')
+    :right => cell.pad_start(@width, ' ')
   }
 }
 

@@ -20,9 +20,9 @@ proof fn a_word_is_not_split(text: [u8]) {
   claim text.word_list() == [text]
 }
 
-// Two spaces keep the words on either side apart.
+// The spaces between columns keep the words on either side apart.
 proof fn spaces_separate_words(before: [u8], after: [u8]) {
-  claim (before + "  " + after).word_list() == before.word_list() + after.word_list()
+  claim (before + separator + after).word_list() == before.word_list() + after.word_list()
 }
 
 proof fn padding_adds_no_word(text: [u8], width: Int) {
