@@ -1,5 +1,6 @@
 import random
-import ./ray_model
+import ./random_farms
+import ./ray_checks
 
 const flat = Layout { azimuth: 180.0, slope_along: 0.0, slope_across: 0, spacing: 4.0, width: 2.0 }
 const wide_stops = Stops { low: -60, high: 60 }
@@ -89,16 +90,16 @@ test "only the slopes from its usual angle onward end a surveyed drive's move" {
 
 test "from any angle near its usual one, a drive does as traced rays say it should" (seed: Int) {
   var rng = random.new(seed)
-  motor = ray_model.random_drive(edit rng)
+  motor = random_farms.random_drive(edit rng)
   Drive { gaps, stops, .. } = motor
   for _ in 0..20 {
-    position = ray_model.random_daytime_sun(edit rng)
+    position = random_farms.random_daytime_sun(edit rng)
     usual = motor.command(position)
     band = rng.between(0, if rng.chance(0.5) { 500 } else { 9000 })
     deadband = Hundredths.units(band)
     near = usual.angle + Hundredths.units(rng.between(-band, band))
     previous = near.clamp(stops.low, stops.high)
     chosen = in_survey(motor, position, previous, deadband)
-    ray_model.check_waiting(gaps, stops, position, usual, previous, deadband, chosen.angle)
+    ray_checks.check_waiting(gaps, stops, position, usual, previous, deadband, chosen.angle)
   }
 }

@@ -1,5 +1,7 @@
 import random
-import ./ray_model { Farm, best_angle, daytime_suns, shaded_share, tie, turn_from }
+import ./random_farms { Farm, daytime_suns }
+import ./ray_checks
+import ./ray_model { best_angle, shaded_share, tie, turn_from }
 
 const flat = Layout { azimuth: 180.0, slope_along: 0.0, slope_across: 0, spacing: 4.0, width: 2.0 }
 const usual = Stops { low: -60, high: 60 }
@@ -145,11 +147,11 @@ test "traced rays confirm the mark, the shadow, and that no nearer angle is clea
 test "no angle that the drive can be given is both clear and nearer the sun" (seed: Int) {
   var rng = random.new(seed)
   for attempt in 0..40 {
-    layout = ray_model.random_layout(edit rng)
-    stops = ray_model.random_stops(edit rng)
-    position = ray_model.random_daytime_sun(edit rng)
+    layout = random_farms.random_layout(edit rng)
+    stops = random_farms.random_stops(edit rng)
+    position = random_farms.random_daytime_sun(edit rng)
     stride: Hundredths = if attempt == 0 { 0.01 } else { 1 }
-    ray_model.check_command(layout, stops, position, command(layout, stops, position), stride)
+    ray_checks.check_command(layout, stops, position, command(layout, stops, position), stride)
   }
 }
 
@@ -196,9 +198,9 @@ test "with the sun straight along the axles, a drive lies parallel to its leftmo
 test "traced rays confirm that a drive suits all its gaps, and no nearer angle does" (seed: Int) {
   var rng = random.new(seed)
   for attempt in 0..20 {
-    motor = ray_model.random_drive(edit rng)
-    position = ray_model.random_daytime_sun(edit rng)
+    motor = random_farms.random_drive(edit rng)
+    position = random_farms.random_daytime_sun(edit rng)
     stride: Hundredths = if attempt == 0 { 0.05 } else { 1 }
-    ray_model.check_drive(motor, position, motor.command(position), stride)
+    ray_checks.check_drive(motor, position, motor.command(position), stride)
   }
 }

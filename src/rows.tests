@@ -1,4 +1,5 @@
-import ./ray_model { Farm, best_angle, daytime_suns, shaded_share, tie }
+import ./random_farms { Farm, daytime_suns }
+import ./ray_model { best_angle, shaded_share, tie }
 
 const flat = Layout { azimuth: 180.0, slope_along: 0.0, slope_across: 0, spacing: 4.0, width: 2.0 }
 

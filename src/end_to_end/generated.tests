@@ -7,7 +7,9 @@ import server/scenarios { CommandResult, run_command, write_file }
 import ../clock_model { first_moment_of, moment_named, on_the_clock }
 import ../drive
 import ../main { with_tool }
-import ../ray_model { Farm }
+import ../random_farms { Farm }
+import ../ray_checks
+import ../ray_model
 import ../rows
 import ../sun
 import ./requests {
@@ -35,7 +37,7 @@ fn check_table(request: Request) {
     expect line.step.azimuth == position.azimuth.text()
     expect line.step.elevation == position.elevation.text()
 
-    ray_model.check_command(request.layout, request.stops, position, line.command(), stride: 2)
+    ray_checks.check_command(request.layout, request.stops, position, line.command(), stride: 2)
   }
 }
 
@@ -120,7 +122,7 @@ test "a survey's tables keep the rules, and no row shades the next at their two 
 
       motor = drive.Drive { name, stops: request.stops, gaps: layouts_beside(name, gaps) }
       for line in single.lines {
-        ray_model.check_drive(motor, line.sun_over(request.site), line.command(), stride: 5)
+        ray_checks.check_drive(motor, line.sun_over(request.site), line.command(), stride: 5)
       }
     }
 
@@ -194,7 +196,7 @@ fn checked_waits(
   for index, line in plain.lines {
     position = line.sun_over(request.site)
     (usual, printed) = (line.command(), spared.lines[index].command())
-    ray_model.check_waiting(gaps, request.stops, position, usual, previous, band, printed.angle)
+    ray_checks.check_waiting(gaps, request.stops, position, usual, previous, band, printed.angle)
 
     is_on_stop = printed.angle == request.stops.low or printed.angle == request.stops.high
     expect printed == usual or printed.state.name == if is_on_stop { "pinned" } else { "free" }

@@ -3,6 +3,7 @@ import random { Rng }
 import time
 import zone { Zone }
 import ../drive
+import ../random_farms
 import ../ray_model
 import ../rows
 import ../sun
@@ -45,8 +46,8 @@ pub fn random_request(edit rng: Rng, zone_name: Str, clocks: Zone, day: time.Dat
     site: sun.Site { latitude: 180.0 * rng.float() - 90.0, longitude: 360.0 * rng.float() - 180.0 },
     zone_name,
     clocks,
-    layout: ray_model.random_layout(edit rng),
-    stops: ray_model.random_stops(edit rng),
+    layout: random_farms.random_layout(edit rng),
+    stops: random_farms.random_stops(edit rng),
     first_day: days_after(day, -rng.between(0, 1)),
     days: rng.between(1, 3),
     step: if rng.chance(0.5) { 30m * rng.between(1, 4) } else { 1s * rng.between(1200, 18_000) },
