@@ -4,8 +4,7 @@ import ./ray_model { best_angle, shaded_share, tie, turn_from }
 import ./rows { Hundredths, Layout }
 import ./sun
 
-// Checks a command against every rule. In looking for a better angle, it tries the two beside the
-// one that was chosen, and those `stride` apart from one stop to the other.
+// Checks a usual command on even ground against every rule. `stride` is for check_none_nearer.
 pub fn check_command(
   layout: Layout,
   stops: Stops,
@@ -28,8 +27,7 @@ pub fn check_command(
     expect (chosen.mark == :backtracking) == (tracking_share > 0.0)
   }
 
-  angle = F64(chosen.angle)
-  share = shaded_share(layout, position, angle)
+  share = shaded_share(layout, position, F64(chosen.angle))
   if share.abs() > tie { expect (chosen.state == :shading) == (share > 0.0) }
 
   // A row that shades is on the stop that keeps it from lying parallel to the ground.
@@ -38,34 +36,10 @@ pub fn check_command(
       or (chosen.angle == stops.high and layout.slope_across > stops.high)
   }
 
-  turn = turn_from(best, angle)
-  var others: List<Int> = [chosen.angle.units - 1, chosen.angle.units + 1, stops.high.units]
-  for units in stops.low.units..stops.high.units by stride.units { others.push(units) }
-  for units in others {
-    if not (stops.low.units <= units <= stops.high.units) { continue }
-
-    other = F64(units) / 100.0
-    other_turn = turn_from(best, other)
-    is_past_the_sun = other_turn * turn < 0.0
-    is_behind_both = min(turn.abs(), other_turn.abs()) > 90.0
-    if is_past_the_sun and chosen.state == :shading and not is_behind_both { continue }
-
-    // The shadow clears just as far past the sun, where rounding may gain under a hundredth. It
-    // may gain that too for a sun that's behind the panels, and midway between the stops.
-    may_tie = is_past_the_sun and (chosen.mark == :backtracking or is_behind_both)
-    slack = if may_tie { 0.01 } else { 0.0 }
-    if other_turn.abs() < turn.abs() - slack - 1e-9 {
-      expect shaded_share(layout, position, other) > -tie
-    }
-  }
+  check_none_nearer([layout], stops, position, chosen, stride)
 }
 
-// Returns the share that's in shadow in the worst of these gaps, with all rows at one angle.
-fn worst_share(gaps: [Layout], position: sun.Position, degrees: F64) -> F64 {
-  gaps.map(gap => shaded_share(gap, position, degrees)).max() else panic("a drive has a gap")
-}
-
-// Checks the command of a drive that has several gaps against every rule, as check_command does.
+// Checks a surveyed drive's usual command against every rule.
 pub fn check_drive(drive: Drive, position: sun.Position, chosen: Command, stride: Hundredths) {
   Drive { stops, gaps, .. } = drive
   if position.elevation < 0 {
@@ -91,6 +65,20 @@ pub fn check_drive(drive: Drive, position: sun.Position, chosen: Command, stride
     })
   }
 
+  check_none_nearer(gaps, stops, position, chosen, stride)
+}
+
+// Checks that each angle that's nearer the sun than the chosen one would shade in some gap. It
+// tries the two beside that one, and those `stride` apart from one stop to the other.
+fn check_none_nearer(
+  gaps: [Layout],
+  stops: Stops,
+  position: sun.Position,
+  chosen: Command,
+  stride: Hundredths,
+) {
+  best = best_angle(gaps[0], position)
+  turn = turn_from(best, F64(chosen.angle))
   var others: List<Int> = [chosen.angle.units - 1, chosen.angle.units + 1, stops.high.units]
   for units in stops.low.units..stops.high.units by stride.units { others.push(units) }
   for units in others {
@@ -98,12 +86,23 @@ pub fn check_drive(drive: Drive, position: sun.Position, chosen: Command, stride
 
     other = F64(units) / 100.0
     other_turn = turn_from(best, other)
-    may_tie = other_turn * turn < 0.0 and (chosen.mark == :backtracking or turn.abs() > 90.0)
+    is_past_the_sun = other_turn * turn < 0.0
+    is_behind_both = min(turn.abs(), other_turn.abs()) > 90.0
+    if is_past_the_sun and chosen.state == :shading and not is_behind_both { continue }
+
+    // The shadow clears just as far past the sun, where rounding may gain under a hundredth. It
+    // may gain that too for a sun that's behind the panels, and midway between the stops.
+    may_tie = is_past_the_sun and (chosen.mark == :backtracking or is_behind_both)
     slack = if may_tie { 0.01 } else { 0.0 }
     if other_turn.abs() < turn.abs() - slack - 1e-9 {
       expect worst_share(gaps, position, other) > -tie
     }
   }
+}
+
+// Returns the share that's in shadow in the worst of these gaps, with all rows at one angle.
+fn worst_share(gaps: [Layout], position: sun.Position, degrees: F64) -> F64 {
+  gaps.map(gap => shaded_share(gap, position, degrees)).max() else panic("a drive has a gap")
 }
 
 // Checks an angle that was printed with a deadband, given the command that was printed without one.
