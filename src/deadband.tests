@@ -1,17 +1,10 @@
 import random
+import ./fixtures { east, flat, stops_at_60, summary, west }
 import ./random_farms
 import ./ray_checks
 
-const flat = Layout { azimuth: 180.0, slope_along: 0.0, slope_across: 0, spacing: 4.0, width: 2.0 }
-const wide_stops = Stops { low: -60, high: 60 }
-
-fn east(elevation: sun.Degrees) -> sun.Position { sun.Position { azimuth: 90, elevation } }
-fn west(elevation: sun.Degrees) -> sun.Position { sun.Position { azimuth: 270, elevation } }
-
-fn summary(chosen: Command) -> Text { "{chosen.angle} {chosen.mark.name} {chosen.state.name}" }
-
 fn on_flat(position: sun.Position, previous: Angle?, deadband: Deadband) -> Text {
-  summary(on_even_ground(flat, wide_stops, position, previous, deadband))
+  summary(on_even_ground(flat, stops_at_60, position, previous, deadband))
 }
 
 test "a drive waits until its usual angle is the whole deadband away, on either side" {
@@ -61,7 +54,7 @@ test "a drive doesn't wait on a stop where it would shade" {
 
 test "a drive leaves the stowed angle at sunrise if that would shade" {
   layout = Layout { ..flat, slope_across: 5 }
-  expect summary(on_even_ground(layout, wide_stops, east(5), 0, 20)) == "5.00 backtracking free"
+  expect summary(on_even_ground(layout, stops_at_60, east(5), 0, 20)) == "5.00 backtracking free"
 }
 
 test "a drive that can't get clear goes to its stop, however near it is" {
@@ -73,7 +66,7 @@ test "a drive that can't get clear goes to its stop, however near it is" {
 
 test "a surveyed drive only waits if that suits all its gaps" {
   (wide, falling) = (Layout { ..flat, spacing: 40.0 }, Layout { ..flat, slope_across: 5 })
-  loose = Drive { name: "A", stops: wide_stops, gaps: [wide, falling] }
+  loose = Drive { name: "A", stops: stops_at_60, gaps: [wide, falling] }
   tight = Drive { ..loose, gaps: [wide, flat, falling] }
   expect summary(in_survey(loose, west(14), 20, 30)) == "20.00 backtracking free"
   expect summary(in_survey(tight, west(14), 20, 30)) == "5.00 backtracking free"
@@ -84,7 +77,7 @@ test "only the slopes from its usual angle onward end a surveyed drive's move" {
     each((14.94, "0.00"), (14.93, "14.93"), (14.92, "14.92"), (-1, "0.00"))
   wide = Layout { ..flat, spacing: 400.0, slope_across: slope }
   gaps: List<Layout> = if each(true, false) { [wide, flat] } else { [flat, wide] }
-  motor = Drive { name: "A", stops: wide_stops, gaps }
+  motor = Drive { name: "A", stops: stops_at_60, gaps }
   expect summary(in_survey(motor, west(14), 20, 30)) == "{end} backtracking free"
 }
 

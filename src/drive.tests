@@ -1,49 +1,46 @@
 import random
+import ./fixtures { east, flat, stops_at_60, summary, west }
 import ./random_farms { Farm, daytime_suns }
 import ./ray_checks
 import ./ray_model { best_angle, shaded_share, tie, turn_from }
 
-const flat = Layout { azimuth: 180.0, slope_along: 0.0, slope_across: 0, spacing: 4.0, width: 2.0 }
-const usual = Stops { low: -60, high: 60 }
-
-fn east(elevation: sun.Degrees) -> sun.Position { sun.Position { azimuth: 90, elevation } }
-fn west(elevation: sun.Degrees) -> sun.Position { sun.Position { azimuth: 270, elevation } }
-
-fn summary(layout: Layout, stops: Stops, position: sun.Position) -> Text {
-  chosen = command(layout, stops, position)
-  "{chosen.angle} {chosen.mark.name} {chosen.state.name}"
+fn on_layout(layout: Layout, stops: Stops, position: sun.Position) -> Text {
+  summary(command(layout, stops, position))
 }
 
 test "a morning on flat ground" {
-  expect summary(flat, usual, east(-0.001)) == "0.00 stowed free"
-  expect summary(flat, usual, east(0)) == "0.00 backtracking free"
-  expect summary(flat, usual, east(15)) == "-16.17 backtracking free"  // 75 - acos(2 sin 15)
-  expect summary(flat, usual, east(45)) == "-45.00 tracking free"
-  expect summary(flat, usual, east(90)) == "0.00 tracking free"
+  expect on_layout(flat, stops_at_60, east(-0.001)) == "0.00 stowed free"
+  expect on_layout(flat, stops_at_60, east(0)) == "0.00 backtracking free"
+
+  // 75 - acos(2 sin 15)
+  expect on_layout(flat, stops_at_60, east(15)) == "-16.17 backtracking free"
+  expect on_layout(flat, stops_at_60, east(45)) == "-45.00 tracking free"
+  expect on_layout(flat, stops_at_60, east(90)) == "0.00 tracking free"
 }
 
 test "backtracking rounds away from the shadow" {
   // By NREL's formula, the shadow reaches the next row at 14.9367 degrees and at 21.3065.
-  expect summary(flat, usual, west(14)) == "14.93 backtracking free"
-  expect summary(Layout { ..flat, slope_across: 5 }, usual, west(10)) == "21.30 backtracking free"
+  expect on_layout(flat, stops_at_60, west(14)) == "14.93 backtracking free"
+  expect on_layout(Layout { ..flat, slope_across: 5 }, stops_at_60, west(10))
+    == "21.30 backtracking free"
 }
 
 test "the mark goes by true tracking, even while the drive is on a stop" {
   narrow = Stops { low: -30, high: 45 }
-  expect summary(flat, narrow, east(40)) == "-30.00 tracking pinned"
-  expect summary(flat, narrow, west(40)) == "45.00 tracking pinned"
-  expect summary(flat, narrow, east(28)) == "-30.00 backtracking pinned"
+  expect on_layout(flat, narrow, east(40)) == "-30.00 tracking pinned"
+  expect on_layout(flat, narrow, west(40)) == "45.00 tracking pinned"
+  expect on_layout(flat, narrow, east(28)) == "-30.00 backtracking pinned"
 }
 
 test "when the sun grazes the slope, the panels lie parallel to it" {
   layout = Layout { ..flat, slope_across: 7.13, width: 3.999 }
-  expect summary(layout, usual, east(7.13)) == "7.13 backtracking free"
+  expect on_layout(layout, stops_at_60, east(7.13)) == "7.13 backtracking free"
 }
 
 test "a shadow that just touches the next row doesn't shade it" {
   wide = Stops { low: -90, high: 90 }
-  expect summary(flat, wide, east(30)) == "-60.00 tracking free"
-  expect summary(flat, wide, west(30)) == "60.00 tracking free"
+  expect on_layout(flat, wide, east(30)) == "-60.00 tracking free"
+  expect on_layout(flat, wide, west(30)) == "60.00 tracking free"
 }
 
 test "a sun that's straight along the axle shades nothing, so it isn't backtracking" {
@@ -52,19 +49,19 @@ test "a sun that's straight along the axle shades nothing, so it isn't backtrack
   position = sun.Position { azimuth, elevation }
   uphill = Layout { ..flat, azimuth: F64(azimuth), slope_along: -F64(elevation), slope_across: 3 }
   downhill = Layout { ..uphill, azimuth: F64((azimuth + 180) % 360), slope_along: F64(elevation) }
-  expect summary(uphill, usual, position) == "3.00 tracking free"
-  expect summary(downhill, usual, position) == "3.00 tracking free"
+  expect on_layout(uphill, stops_at_60, position) == "3.00 tracking free"
+  expect on_layout(downhill, stops_at_60, position) == "3.00 tracking free"
 }
 
 test "a drive that can't turn parallel to the ground is pinned, and says that it shades" {
   layout = Layout { ..flat, slope_across: 20 }
-  expect summary(layout, Stops { low: -10, high: 10 }, east(20)) == "10.00 backtracking shading"
+  expect on_layout(layout, Stops { low: -10, high: 10 }, east(20)) == "10.00 backtracking shading"
 }
 
 test "a row that can't turn parallel to the ground doesn't swing past the sun to get clear" {
   layout = Layout { ..flat, slope_across: 20, width: 3.98 }
   stops = Stops { low: -60, high: 10 }
-  expect summary(layout, stops, east(70)) == "10.00 backtracking shading"
+  expect on_layout(layout, stops, east(70)) == "10.00 backtracking shading"
   expect shaded_share(layout, east(70), -60.0) < 0.0
 }
 
@@ -73,40 +70,40 @@ test "a sun that's behind the panels is followed to the nearer stop, whichever w
   uphill = Layout { ..flat, slope_along: -15.0 }
   before_noon = sun.Position { azimuth: 179, elevation: 1.87 }
   after_noon = sun.Position { azimuth: 181, elevation: 1.87 }
-  expect summary(uphill, Stops { low: -45, high: 60 }, before_noon) == "60.00 tracking pinned"
-  expect summary(uphill, Stops { low: -60, high: 45 }, after_noon) == "-60.00 tracking pinned"
-  expect summary(uphill, usual, before_noon) == "-60.00 tracking pinned"
-  expect summary(uphill, usual, after_noon) == "60.00 tracking pinned"
+  expect on_layout(uphill, Stops { low: -45, high: 60 }, before_noon) == "60.00 tracking pinned"
+  expect on_layout(uphill, Stops { low: -60, high: 45 }, after_noon) == "-60.00 tracking pinned"
+  expect on_layout(uphill, stops_at_60, before_noon) == "-60.00 tracking pinned"
+  expect on_layout(uphill, stops_at_60, after_noon) == "60.00 tracking pinned"
 }
 
 test "a sun that's straight behind the panels is as much at -180 degrees as at 180" {
   layout = Layout { azimuth: 161.0, slope_along: -20.3, slope_across: 0, spacing: 5.0, width: 0.05 }
   position = sun.Position { azimuth: 161, elevation: 20.285 }
-  expect summary(layout, Stops { low: 0, high: 0.01 }, position) == "0.01 tracking pinned"
-  expect summary(layout, Stops { low: -0.01, high: 0 }, position) == "-0.01 tracking pinned"
+  expect on_layout(layout, Stops { low: 0, high: 0.01 }, position) == "0.01 tracking pinned"
+  expect on_layout(layout, Stops { low: -0.01, high: 0 }, position) == "-0.01 tracking pinned"
 }
 
 test "a row doesn't shade from one stop while the other is both clear and nearer the sun" {
   layout = Layout { ..flat, slope_along: -30.0, width: 3.96 }
   position = sun.Position { azimuth: 171, elevation: 10 }
   expect shaded_share(layout, position, 20.0) > 0.0 and shaded_share(layout, position, 60.0) < 0.0
-  expect summary(layout, Stops { low: 20, high: 60 }, position) == "60.00 backtracking pinned"
+  expect on_layout(layout, Stops { low: 20, high: 60 }, position) == "60.00 backtracking pinned"
 }
 
 test "a drive that can't get level stows on the nearest stop" {
-  expect summary(flat, Stops { low: 5, high: 60 }, east(-20)) == "5.00 stowed pinned"
-  expect summary(flat, Stops { low: -60, high: -5 }, east(-20)) == "-5.00 stowed pinned"
+  expect on_layout(flat, Stops { low: 5, high: 60 }, east(-20)) == "5.00 stowed pinned"
+  expect on_layout(flat, Stops { low: -60, high: -5 }, east(-20)) == "-5.00 stowed pinned"
 }
 
 test "traced rays confirm the mark, the shadow, and that no nearer angle is clear" (
   farm: Farm,
   one_stop: Angle,
   other_stop: Angle,
-  has_usual_stops: Bool,
+  has_stops_at_60: Bool,
 ) {
   layout = farm.layout()
-  stops = if has_usual_stops {
-    usual
+  stops = if has_stops_at_60 {
+    stops_at_60
   } else {
     Stops { low: min(one_stop, other_stop), high: max(one_stop, other_stop) }
   }
@@ -168,31 +165,30 @@ test "any layout that the options allow gets a command, at any place and time" (
   }
 }
 
-fn drive_summary(gaps: List<Layout>, position: sun.Position) -> Text {
-  chosen = Drive { name: "A", stops: usual, gaps }.command(position)
-  "{chosen.angle} {chosen.mark.name} {chosen.state.name}"
+fn on_gaps(gaps: List<Layout>, position: sun.Position) -> Text {
+  summary(Drive { name: "A", stops: stops_at_60, gaps }.command(position))
 }
 
 test "a drive backs away as far as its tightest gap needs, wherever that gap is" {
   (wide, falling) = (Layout { ..flat, spacing: 40.0 }, Layout { ..flat, slope_across: 5 })
-  expect drive_summary([wide], west(14)) == "60.00 tracking pinned"
-  expect drive_summary([flat, falling, wide], west(14)) == "14.93 backtracking free"
-  expect drive_summary([wide, falling, flat], west(14)) == "14.93 backtracking free"
-  expect drive_summary([flat, falling], east(15)) == summary(falling, usual, east(15))
-  expect drive_summary([flat, falling], east(-1)) == "0.00 stowed free"
+  expect on_gaps([wide], west(14)) == "60.00 tracking pinned"
+  expect on_gaps([flat, falling, wide], west(14)) == "14.93 backtracking free"
+  expect on_gaps([wide, falling, flat], west(14)) == "14.93 backtracking free"
+  expect on_gaps([flat, falling], east(15)) == on_layout(falling, stops_at_60, east(15))
+  expect on_gaps([flat, falling], east(-1)) == "0.00 stowed free"
 }
 
 test "a drive whose sun grazes one gap lies parallel to that one" {
   gaps = [Layout { ..flat, slope_across: 20 }, Layout { ..flat, slope_across: 7.13, width: 3.999 }]
-  expect drive_summary(gaps + [flat], east(7.13)) == "7.13 backtracking free"
+  expect on_gaps(gaps + [flat], east(7.13)) == "7.13 backtracking free"
 }
 
 test "with the sun straight along the axles, a drive lies parallel to its leftmost gap" {
   left = Layout { ..flat, slope_along: -20.0, slope_across: 3, width: 3.999 }
   right = Layout { ..left, slope_across: -40 }
   position = sun.Position { azimuth: 180, elevation: 20 }
-  expect drive_summary([left, right], position) == "3.00 tracking free"
-  expect drive_summary([right, left], position) == "-40.00 tracking free"
+  expect on_gaps([left, right], position) == "3.00 tracking free"
+  expect on_gaps([right, left], position) == "-40.00 tracking free"
 }
 
 test "traced rays confirm that a drive suits all its gaps, and no nearer angle does" (seed: Int) {

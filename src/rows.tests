@@ -1,7 +1,6 @@
+import ./fixtures { flat }
 import ./random_farms { Farm, daytime_suns }
 import ./ray_model { best_angle, shaded_share, tie }
-
-const flat = Layout { azimuth: 180.0, slope_along: 0.0, slope_across: 0, spacing: 4.0, width: 2.0 }
 
 fn view(layout: Layout, azimuth: sun.Degrees, elevation: sun.Degrees) -> CrossSection {
   layout.cross_section(sun.Position { azimuth, elevation })

@@ -1,12 +1,9 @@
-const usual = Common {
-  azimuth: 180.0,
-  slope_along: 0.0,
-  width: 2.2,
-  stops: Stops { low: -60, high: 60 },
-}
+import ./fixtures { stops_at_60 }
+
+const level_axles = Common { azimuth: 180.0, slope_along: 0.0, width: 2.2, stops: stops_at_60 }
 
 // Takes rows with a space between them, and gives each drive's gaps, or else the refusal.
-fn summary(lines: Str, common: Common = usual) -> Text {
+fn summary(lines: Str, common: Common = level_axles) -> Text {
   surveyed = survey_file.parse("drive,position,height\n{lines.replace(" ", "\n")}")
   found = drives(surveyed, common) catch refusal { return refusal.text().unquoted() }
   found
@@ -23,9 +20,9 @@ test "a gap's slope is measured square to the axle, and rounded to the nearest h
   expect summary("A,0,12 A,5,11.5") == "A: 5/5.71"  // 5.7106
 
   // 5.5172
-  expect summary("A,0,12 A,5,11.5", Common { ..usual, slope_along: each(15.0, -15.0) })
+  expect summary("A,0,12 A,5,11.5", Common { ..level_axles, slope_along: each(15.0, -15.0) })
     == "A: 5/5.52"
-  expect summary("A,0,11.5 A,5,12", Common { ..usual, slope_along: 15.0 }) == "A: 5/-5.52"
+  expect summary("A,0,11.5 A,5,12", Common { ..level_axles, slope_along: 15.0 }) == "A: 5/-5.52"
 }
 
 test "one row has no gap" {
@@ -48,7 +45,7 @@ test "a gap has to be wider than a panel, wherever the survey's zero is" {
 }
 
 test "a gap's slope may be on a stop, but not past it" {
-  common = Common { ..usual, stops: Stops { low: -45, high: 5.71 } }
+  common = Common { ..level_axles, stops: Stops { low: -45, high: 5.71 } }
   expect summary("A,0,0.5 A,5,0 A,10,5", common) == "A: 5/5.71 5/-45.00"
   expect summary("A,0,0.501 B,5,0", common)
     == "the gap between A at 0 and B at 5: its slope of 5.72 has to be from --min-angle to --max-angle"
@@ -57,7 +54,7 @@ test "a gap's slope may be on a stop, but not past it" {
 }
 
 test "a gap that no option could describe is refused" {
-  common = Common { ..usual, stops: Stops { low: -90, high: 90 } }
+  common = Common { ..level_axles, stops: Stops { low: -90, high: 90 } }
   expect summary("A,0,0 A,5,50000", common) == "A: 5/-89.99"
   expect summary(each("A,0,0 B,5,60000", "A,0,1e308 B,5,-1e308"), common)
     == "the gap between A at 0 and B at 5: its slope has to be above -90 and below 90"
