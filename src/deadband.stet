@@ -1,7 +1,9 @@
 // Spares a drive's motor, by letting it wait where it is until a move is worth making.
-import ./drive { Command, Drive, State, Stops }
+import ./commands { Command, State, state_without_shade }
+import ./drive { Drive }
 import ./optics
 import ./rows { Angle, Hundredths, Layout }
+import ./stops { Stops, is_on_stop, is_within }
 import ./sun
 
 pub type Deadband = Hundredths where 0 <= it <= 90, "has to be from 0 to 90"
@@ -17,7 +19,6 @@ pub fn on_even_ground(
   proved require is_within(stops, previous)
   spec usual = drive.command(layout, stops, position)
   spec is_shading = position.elevation >= 0 and optics.shades(layout, position, result.angle)
-  spec is_on_stop = result.angle == stops.low or result.angle == stops.high
 
   claim follows_the_rule([layout], stops, position, usual, previous, deadband, result)
   claim stays_near(usual, deadband, result)
@@ -25,9 +26,9 @@ pub fn on_even_ground(
   claim stops.low <= result.angle <= stops.high
 
   // Waiting adds no shade: a row only shades when it's pinned where it would be without a deadband.
-  claim if is_shading { is_on_stop and result == usual }
+  claim if is_shading { is_on_stop(stops, result.angle) and result == usual }
   claim (result.state == :shading) == is_shading
-  claim (result.state == :free) == not is_on_stop
+  claim (result.state == :free) == not is_on_stop(stops, result.angle)
 
   wait_or_move(
     [layout],
@@ -47,7 +48,6 @@ pub fn in_survey(
 ) -> Command {
   proved require is_within(motor.stops, previous)
   spec usual = motor.command(position)
-  spec is_on_stop = result.angle == motor.stops.low or result.angle == motor.stops.high
   spec are_alike = every gap in motor.gaps { identical(gap, motor.gaps[0]) }
 
   claim follows_the_rule(motor.gaps, motor.stops, position, usual, previous, deadband, result)
@@ -55,7 +55,8 @@ pub fn in_survey(
   claim spares_the_motor(motor.gaps, motor.stops, position, previous, deadband, result.angle)
   claim motor.stops.low <= result.angle <= motor.stops.high
   claim if position.elevation >= 0 { is_clear(motor.gaps, position, result.angle) }
-  claim result.state == if is_on_stop { State.pinned } else { State.free }
+  claim result.state
+    == if is_on_stop(motor.stops, result.angle) { State.pinned } else { State.free }
 
   // If its gaps are all alike, it waits and moves as it would on even ground.
   claim if are_alike
@@ -101,7 +102,7 @@ fn wait_or_move(
   proved require (usual.mark == :stowed) == (position.elevation < 0)
   proved require is_within(stops, previous) and is_within(stops, usual.angle)
   claim follows_the_rule(gaps, stops, position, usual, previous, deadband, result)
-  claim result == usual or result.state == stops.state_without_shade(result.angle)
+  claim result == usual or result.state == state_without_shade(stops, result.angle)
 
   start = previous else return usual
   distance = (usual.angle - start).abs()
@@ -116,7 +117,7 @@ fn wait_or_move(
     if sections.any(section => section.shades(angle)) { return usual }
   }
 
-  Command { angle, mark: usual.mark, state: stops.state_without_shade(angle) }
+  Command { angle, mark: usual.mark, state: state_without_shade(stops, angle) }
 }
 
 // Returns where a move from `start` ends, if it goes on past the usual angle.
@@ -216,8 +217,4 @@ spec fn spares_the_motor(
 
 spec fn is_clear(gaps: [Layout], position: sun.Position, angle: Angle) -> Bool {
   every gap in gaps { not optics.shades(gap, position, angle) }
-}
-
-pub spec fn is_within(stops: Stops, previous: Angle?) -> Bool {
-  if previous is some(angle) { stops.low <= angle <= stops.high }
 }

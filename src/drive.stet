@@ -1,31 +1,23 @@
 // Chooses the angle that the drive is told to turn to.
+import ./commands { Command, Mark, State, state_without_shade, stow }
 import ./optics
 import ./rows { Angle, CrossSection, Hundredths, Layout }
+import ./stops { Stops, is_on_stop }
 import ./sun
-
-pub data Stops { low: Angle, high: Angle } where low <= high
-
-pub type Mark = tracking | backtracking | stowed
-
-// `shading` is pinned against a stop, with a shadow on the next row.
-pub type State = free | pinned | shading
-
-pub data Command { angle: Angle, mark: Mark, state: State }
 
 pub fn command(layout: Layout, stops: Stops, position: sun.Position) -> Command {
   spec goal = nearest_to_true_tracking(layout, stops, position)
   spec flattest = held_within(stops, layout.slope_across)
   spec is_up = position.elevation >= 0
   spec is_shading = is_up and optics.shades(layout, position, result.angle)
-  spec is_on_stop = result.angle == stops.low or result.angle == stops.high
 
   // The drive is never told to go past a stop.
   claim stops.low <= result.angle <= stops.high
 
   // A row only shades its neighbour when it's pinned, and then the line says so.
-  claim if is_shading { is_on_stop }
+  claim if is_shading { is_on_stop(stops, result.angle) }
   claim (result.state == :shading) == is_shading
-  claim (result.state == :free) == not is_on_stop
+  claim (result.state == :free) == not is_on_stop(stops, result.angle)
 
   // Even a pinned row doesn't shade, so long as the drive can turn parallel to the ground.
   claim if stops.low <= layout.slope_across <= stops.high { not is_shading }
@@ -74,7 +66,7 @@ pub fn command(layout: Layout, stops: Stops, position: sun.Position) -> Command 
     result.angle == best_clear_angle(layout.cross_section(position), stops)
   }
 
-  if position.elevation < 0 { return stowed(stops) }
+  if position.elevation < 0 { return stow(stops) }
 
   view = layout.cross_section(position)
   angle = best_clear_angle(view, stops)
@@ -91,7 +83,7 @@ pub fn command(layout: Layout, stops: Stops, position: sun.Position) -> Command 
   Command {
     angle,
     mark: if view.true_tracking_shades() { :backtracking } else { :tracking },
-    state: if view.shades(angle) { :shading } else { stops.state_without_shade(angle) },
+    state: if view.shades(angle) { :shading } else { state_without_shade(stops, angle) },
   }
 }
 
@@ -106,7 +98,6 @@ pub data Drive { name: Text, stops: Stops, gaps: List<Layout> }
 pub fn Drive.command(self, position: sun.Position) -> Command {
   spec goal = nearest_to_true_tracking(@gaps[0], @stops, position)
   spec is_up = position.elevation >= 0
-  spec is_on_stop = result.angle == @stops.low or result.angle == @stops.high
   spec are_alike = every gap in @gaps { identical(gap, @gaps[0]) }
 
   // The angle is within the stops, and by day it suits every gap.
@@ -115,7 +106,7 @@ pub fn Drive.command(self, position: sun.Position) -> Command {
     every gap in @gaps { not optics.shades(gap, position, result.angle) }
   }
 
-  claim result.state == if is_on_stop { State.pinned } else { State.free }
+  claim result.state == if is_on_stop(@stops, result.angle) { State.pinned } else { State.free }
 
   claim (result.mark == :stowed) == not is_up
   claim (result.mark == :backtracking)
@@ -139,7 +130,7 @@ pub fn Drive.command(self, position: sun.Position) -> Command {
       and result.state == on_even_ground.state
   }
 
-  if position.elevation < 0 { return stowed(@stops) }
+  if position.elevation < 0 { return stow(@stops) }
 
   sections = rows.cross_sections(@gaps, position)
   chosen = suit_all(sections, @stops)
@@ -180,7 +171,7 @@ fn suit_all(sections: [CrossSection], stops: Stops) -> Command {
   spec are_alike = every section in sections { identical(section, sections[0]) }
   claim stops.low <= result.angle <= stops.high
   claim every i in 0..sections.size { not sections[i].is_shaded(result.angle) }
-  claim result.state == stops.state_without_shade(result.angle)
+  claim result.state == state_without_shade(stops, result.angle)
   claim result.mark != :stowed
   claim (result.mark == :backtracking)
     == any i in 0..sections.size { sections[i].true_tracking_shades() }
@@ -220,17 +211,12 @@ fn suit_all(sections: [CrossSection], stops: Stops) -> Command {
     }
   }
 
-  Command { angle, mark, state: stops.state_without_shade(angle) }
+  Command { angle, mark, state: state_without_shade(stops, angle) }
 }
 
 spec fn backs_away_for(gap: Layout, position: sun.Position, goal: Angle, angle: Angle) -> Bool {
   min(goal, gap.slope_across) <= angle <= max(goal, gap.slope_across)
     and optics.shades(gap, position, toward(goal, angle))
-}
-
-fn stowed(stops: Stops) -> Command {
-  angle = stops.nearest(0)
-  Command { angle, mark: :stowed, state: stops.state_without_shade(angle) }
 }
 
 // Returns the angle nearest the sun that doesn't shade the next row, on the way from facing the sun
@@ -313,15 +299,4 @@ spec fn toward(goal: Angle, angle: Angle) -> Angle {
 
 fn facing_sun(section: CrossSection) -> Hundredths {
   Hundredths.from_float(section.sun_angle, :half_even) else panic("the sun's angle is finite")
-}
-
-// An angle that's far enough past one stop has come round toward the other.
-fn Stops.nearest(self, angle: Hundredths) -> Angle {
-  if angle - @high > @low + 360 - angle { return @low }
-  if @low - angle > angle + 360 - @high { return @high }
-  angle.clamp(@low, @high)
-}
-
-pub fn Stops.state_without_shade(self, angle: Angle) -> State {
-  if angle == @low or angle == @high { :pinned } else { :free }
 }

@@ -1,6 +1,7 @@
 // A simple farm and suns, whose angles can be worked out by hand.
-import ./drive { Command, Stops }
+import ./commands { Command }
 import ./rows { Layout }
+import ./stops { Stops }
 import ./sun
 
 pub const flat = Layout {

@@ -7,6 +7,7 @@ import ./local_time
 import ./report
 import ./rows
 import ./schedule
+import ./stops { Stops }
 import ./sun
 import ./survey
 import ./survey_file
@@ -126,7 +127,7 @@ fn Options.subject(self) -> report.Subject {
   claim if fails { Log.line never called }
 
   Options { azimuth, slope_along, width, .. } = self
-  stops = drive.Stops { low: @min_angle, high: @max_angle }
+  stops = Stops { low: @min_angle, high: @max_angle }
   file = @survey else {
     (some(slope_across), some(spacing)) = (@slope_across, @spacing) else panic("both are needed")
     return :even_ground(rows.Layout { azimuth, slope_along, slope_across, spacing, width }, stops)

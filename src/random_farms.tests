@@ -1,7 +1,8 @@
 // Makes up layouts, stops, drives and suns, for tests.
 import random { Rng }
-import ./drive { Drive, Stops }
+import ./drive { Drive }
 import ./rows { Hundredths, Layout }
+import ./stops { Stops }
 import ./sun
 
 type Tenths = Int where -899 <= it <= 899

@@ -1,7 +1,9 @@
 // Checks the program's commands against the rules, with shade as the ray model finds it.
-import ./drive { Command, Drive, Stops }
+import ./commands { Command }
+import ./drive { Drive }
 import ./ray_model { best_angle, shaded_share, tie, turn_from }
 import ./rows { Hundredths, Layout }
+import ./stops { Stops }
 import ./sun
 
 // Checks a usual command on even ground against every rule. `stride` is for check_none_nearer.

@@ -3,11 +3,13 @@ part proofs/words
 
 import io
 import zone { Zone }
+import ./commands { Command, Mark }
 import ./deadband { Deadband, in_survey, on_even_ground }
-import ./drive { Command, Drive, Mark, Stops }
+import ./drive { Drive }
 import ./local_time
 import ./rows { Angle, Layout }
 import ./schedule { Schedule }
+import ./stops { Stops, is_within }
 import ./sun { Site }
 
 // Whose angles the table has.
@@ -71,14 +73,10 @@ pub fn print(tracker: Tracker, steps: Schedule) fails io.Error {
 // the first line.
 fn Tracker.commands_for(self, position: sun.Position, previous: [Angle?]) -> List<Command> {
   proved require previous.size == @subject.drive_count()
-  proved require every index, angle in previous {
-    deadband.is_within(@subject.stops_of(index), angle)
-  }
+  proved require every index, angle in previous { is_within(@subject.stops_of(index), angle) }
 
   claim result.size == previous.size
-  claim every index, command in result {
-    deadband.is_within(@subject.stops_of(index), command.angle)
-  }
+  claim every index, command in result { is_within(@subject.stops_of(index), command.angle) }
 
   claim every index, command in result {
     command == match @subject {

@@ -1,8 +1,9 @@
 // Works out the gaps between a survey's rows, and which of them each drive has to suit.
 import big { Integer }
 import system
-import ./drive { Drive, Stops }
+import ./drive { Drive }
 import ./rows { Azimuth, Hundredths, Layout, Length, SlopeAcross, SlopeAlong }
+import ./stops { Stops }
 import ./survey_file { Finite, Row }
 
 // The options that apply to every row.

@@ -5,12 +5,14 @@ import tzdata
 import zone { Zone }
 import server/scenarios { CommandResult, run_command, write_file }
 import ../clock_model { first_moment_of, moment_named, on_the_clock }
+import ../commands { Mark }
 import ../drive
 import ../main { with_tool }
 import ../random_farms { Farm }
 import ../ray_checks
 import ../ray_model
 import ../rows
+import ../stops { Stops }
 import ../sun
 import ./requests {
   Gap, Request, days_after, layouts_beside, random_axles, random_deadband, random_request,
@@ -54,7 +56,7 @@ test "every printed line on even ground keeps the rules, by a traced ray" (
     zone_name: "UTC",
     clocks: Zone.new_utc(),
     layout: farm.layout(),
-    stops: drive.Stops { low: min(one_stop, other_stop), high: max(one_stop, other_stop) },
+    stops: Stops { low: min(one_stop, other_stop), high: max(one_stop, other_stop) },
     first_day: days_after(time.Date { year: 2027, month: 1, day: 1 }, day),
     days: 2,
     step: 1m * minutes,
@@ -128,7 +130,7 @@ test "a survey's tables keep the rules, and no row shades the next at their two 
 
     for index, line in whole.lines {
       marks = singles.map(single => single.lines[index].mark)
-      expect line.mark == if marks.has(:backtracking) { drive.Mark.backtracking } else { marks[0] }
+      expect line.mark == if marks.has(:backtracking) { Mark.backtracking } else { marks[0] }
     }
   })
 }

@@ -2,10 +2,10 @@
 import random { Rng }
 import time
 import zone { Zone }
-import ../drive
 import ../random_farms
 import ../ray_model
 import ../rows
+import ../stops { Stops }
 import ../sun
 import ./runs { survey_heading }
 
@@ -15,7 +15,7 @@ pub data Request {
   zone_name: Text,
   clocks: Zone,
   layout: rows.Layout,
-  stops: drive.Stops,
+  stops: Stops,
   first_day: time.Date,
   days: Int,
   step: Duration,
@@ -90,7 +90,7 @@ pub fn random_survey_request(edit rng: Rng) -> Request {
   Request {
     ..request,
     layout: rows.Layout { ..request.layout, spacing: 5.0, width: 2.2 },
-    stops: drive.Stops { low: min(request.stops.low, -35), high: max(request.stops.high, 35) },
+    stops: Stops { low: min(request.stops.low, -35), high: max(request.stops.high, 35) },
     days: 1,
   }
 }

@@ -1,7 +1,7 @@
 // Reads a printed table back, in either of its two forms.
 import server/scenarios { CommandResult }
 import ../clock_model { moment_named }
-import ../drive { Command, Mark, State }
+import ../commands { Command, Mark, State }
 import ../rows { Angle, Hundredths }
 import ../sun
 
