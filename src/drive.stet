@@ -1,7 +1,9 @@
 // Chooses the angle that the drive is told to turn to.
 import ./commands { Command, Mark, State, state_without_shade, stow }
+import ./goals { backs_away_for, held_within, is_nearest_the_sun, nearest_to_true_tracking, toward }
 import ./optics
-import ./rows { Angle, CrossSection, Hundredths, Layout }
+import ./rows { Angle, CrossSection, Layout }
+import ./search { best_clear_angle, facing_sun }
 import ./stops { Stops, is_on_stop }
 import ./sun
 
@@ -212,91 +214,4 @@ fn suit_all(sections: [CrossSection], stops: Stops) -> Command {
   }
 
   Command { angle, mark, state: state_without_shade(stops, angle) }
-}
-
-spec fn backs_away_for(gap: Layout, position: sun.Position, goal: Angle, angle: Angle) -> Bool {
-  min(goal, gap.slope_across) <= angle <= max(goal, gap.slope_across)
-    and optics.shades(gap, position, toward(goal, angle))
-}
-
-// Returns the angle nearest the sun that doesn't shade the next row, on the way from facing the sun
-// to lying parallel to the ground. If a stop is in the way and there's none, it returns that stop.
-//
-// There's a formula for this angle, but rounding its answer can put a shadow back on the next row.
-// So this searches the angles that the drive can really be given.
-fn best_clear_angle(section: CrossSection, stops: Stops) -> Angle {
-  spec goal = held_within(stops, facing_sun(section))
-  spec flattest = held_within(stops, section.ground)
-  claim min(goal, flattest) <= result <= max(goal, flattest)
-  claim if section.shades(result) {
-    (result == stops.low and section.ground < stops.low)
-      or (result == stops.high and section.ground > stops.high)
-  }
-
-  claim if stops.low <= section.ground <= stops.high { not section.is_shaded(result) }
-  claim if not section.shades(goal) { result == goal }
-  claim section.shades(result) or result == goal or section.shades(toward(goal, result))
-
-  var shading = stops.nearest(facing_sun(section))
-  if not section.shades(shading) { return shading }
-
-  // A panel is narrower than the gap between axles, so parallel to the ground it never shades.
-  var clear = stops.nearest(section.ground)
-  if section.shades(clear) { return clear }
-
-  while (shading - clear).abs() > 0.01 {
-    invariant section.shades(shading) and not section.shades(clear)
-    invariant flattest <= clear < shading <= goal or goal <= shading < clear <= flattest
-
-    middle = (shading + clear).div(2, :down)
-    if section.shades(middle) { shading = middle } else { clear = middle }
-  }
-
-  clear
-}
-
-// This angle, or the nearer stop if it's out of reach. A tie goes to the stop on the angle's side.
-spec fn held_within(stops: Stops, angle: Hundredths) -> Angle {
-  if stops.low <= angle <= stops.high { return angle }
-
-  (to_low, to_high) = (turn_between(angle, stops.low), turn_between(angle, stops.high))
-  if to_low < to_high or (to_low == to_high and angle < stops.low) { stops.low } else { stops.high }
-}
-
-// True tracking, to the nearest hundredth of a degree and as far as the stops allow.
-spec fn nearest_to_true_tracking(layout: Layout, stops: Stops, position: sun.Position) -> Angle {
-  held_within(stops, rounded_true_tracking(layout, position))
-}
-
-spec fn rounded_true_tracking(layout: Layout, position: sun.Position) -> Hundredths {
-  // The code panics if the angle isn't finite.
-  Hundredths.from_float(optics.true_tracking(layout, position), :half_even) else 0
-}
-
-// Whether no angle that the drive can reach is a smaller turn from true tracking than this one.
-spec fn is_nearest_the_sun(
-  layout: Layout,
-  stops: Stops,
-  position: sun.Position,
-  angle: Angle,
-) -> Bool {
-  best = rounded_true_tracking(layout, position)
-  every other: Angle {
-    if stops.low <= other <= stops.high { turn_between(angle, best) <= turn_between(other, best) }
-  }
-}
-
-// How far apart two angles are, by the shorter way round.
-spec fn turn_between(one: Hundredths, other: Hundredths) -> Hundredths {
-  one_way = if one < other { other - one } else { one - other }
-  if one_way <= 180 { one_way } else { 360 - one_way }
-}
-
-// The angle that's a hundredth of a degree nearer to the goal.
-spec fn toward(goal: Angle, angle: Angle) -> Angle {
-  if angle < goal { angle + 0.01 } else if angle > goal { angle - 0.01 } else { angle }
-}
-
-fn facing_sun(section: CrossSection) -> Hundredths {
-  Hundredths.from_float(section.sun_angle, :half_even) else panic("the sun's angle is finite")
 }

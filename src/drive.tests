@@ -147,7 +147,7 @@ test "no angle that the drive can be given is both clear and nearer the sun" (se
     layout = random_farms.random_layout(edit rng)
     stops = random_farms.random_stops(edit rng)
     position = random_farms.random_daytime_sun(edit rng)
-    stride: Hundredths = if attempt == 0 { 0.01 } else { 1 }
+    stride: rows.Hundredths = if attempt == 0 { 0.01 } else { 1 }
     ray_checks.check_command(layout, stops, position, command(layout, stops, position), stride)
   }
 }
@@ -196,7 +196,7 @@ test "traced rays confirm that a drive suits all its gaps, and no nearer angle d
   for attempt in 0..20 {
     motor = random_farms.random_drive(edit rng)
     position = random_farms.random_daytime_sun(edit rng)
-    stride: Hundredths = if attempt == 0 { 0.05 } else { 1 }
+    stride: rows.Hundredths = if attempt == 0 { 0.05 } else { 1 }
     ray_checks.check_drive(motor, position, motor.command(position), stride)
   }
 }
