@@ -1,6 +1,7 @@
 // Spares a drive's motor, by letting it wait where it is until a move is worth making.
 import ./commands { Command, State, state_without_shade }
-import ./drive { Drive }
+import ./drive { Drive, usual_in_survey }
+import ./even_ground { usual_on_even_ground }
 import ./optics
 import ./rows { Angle, Hundredths, Layout }
 import ./stops { Stops, is_on_stop, is_within }
@@ -17,7 +18,7 @@ pub fn on_even_ground(
   deadband: Deadband,
 ) -> Command {
   proved require is_within(stops, previous)
-  spec usual = drive.command(layout, stops, position)
+  spec usual = usual_on_even_ground(layout, stops, position)
   spec is_shading = position.elevation >= 0 and optics.shades(layout, position, result.angle)
 
   claim follows_the_rule([layout], stops, position, usual, previous, deadband, result)
@@ -34,7 +35,7 @@ pub fn on_even_ground(
     [layout],
     stops,
     position,
-    drive.command(layout, stops, position),
+    usual_on_even_ground(layout, stops, position),
     previous,
     deadband,
   )
@@ -47,7 +48,7 @@ pub fn in_survey(
   deadband: Deadband,
 ) -> Command {
   proved require is_within(motor.stops, previous)
-  spec usual = motor.command(position)
+  spec usual = usual_in_survey(motor, position)
   spec are_alike = every gap in motor.gaps { identical(gap, motor.gaps[0]) }
 
   claim follows_the_rule(motor.gaps, motor.stops, position, usual, previous, deadband, result)
@@ -64,7 +65,14 @@ pub fn in_survey(
     result == even
   }
 
-  wait_or_move(motor.gaps, motor.stops, position, motor.command(position), previous, deadband)
+  wait_or_move(
+    motor.gaps,
+    motor.stops,
+    position,
+    usual_in_survey(motor, position),
+    previous,
+    deadband,
+  )
 }
 
 // Rows on two drives don't shade each other across their gap, whichever waits or carries on.

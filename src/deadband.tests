@@ -87,7 +87,7 @@ test "from any angle near its usual one, a drive does as traced rays say it shou
   Drive { gaps, stops, .. } = motor
   for _ in 0..20 {
     position = random_farms.random_daytime_sun(edit rng)
-    usual = motor.command(position)
+    usual = usual_in_survey(motor, position)
     band = rng.between(0, if rng.chance(0.5) { 500 } else { 9000 })
     deadband = Hundredths.units(band)
     near = usual.angle + Hundredths.units(rng.between(-band, band))
