@@ -75,7 +75,9 @@ pub fn in_survey(
   )
 }
 
-// Rows on two drives don't shade each other across their gap, whichever waits or carries on.
+// Rows on two drives don't shade each other across their gap, though their angles differ, and
+// whichever waits or carries on. With no previous angles, or a deadband of 0, these are their usual
+// commands.
 pub proof fn neighbours_stay_clear(
   left: Drive,
   right: Drive,

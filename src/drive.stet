@@ -17,6 +17,10 @@ pub data Drive { name: Text, stops: Stops, gaps: List<Layout> }
       gap.is_parallel_to(gaps[0]) and stops.low <= gap.slope_across <= stops.high
     }
 
+pub spec fn Drive.has_gap(self, gap: Layout) -> Bool {
+  any own in @gaps { identical(own, gap) }
+}
+
 pub fn usual_in_survey(motor: Drive, position: sun.Position) -> Command {
   spec goal = nearest_to_true_tracking(motor.gaps[0], motor.stops, position)
   spec is_up = position.elevation >= 0
@@ -68,24 +72,6 @@ pub fn usual_in_survey(motor: Drive, position: sun.Position) -> Command {
   }
 
   chosen
-}
-
-// Rows on two drives don't shade each other across their gap, though their angles differ.
-pub proof fn neighbours_stay_clear(left: Drive, right: Drive, gap: Layout, position: sun.Position) {
-  require left.has_gap(gap) and right.has_gap(gap) and position.elevation >= 0
-  claim if usual_in_survey(left, position) returns one
-      and usual_in_survey(right, position) returns other {
-    not optics.shades_at_two_angles(gap, position, one.angle, other.angle)
-  }
-
-  if usual_in_survey(left, position) returns one
-      and usual_in_survey(right, position) returns other {
-    optics.clear_angles_can_be_mixed(gap, position, one.angle, other.angle)
-  }
-}
-
-pub spec fn Drive.has_gap(self, gap: Layout) -> Bool {
-  any own in @gaps { identical(own, gap) }
 }
 
 // Returns the command for a sun that's up, from the cross sections of a drive's gaps.
