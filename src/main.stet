@@ -98,7 +98,7 @@ fn main() -> u8 {
   // else. It exits with 0 only if none of that was lost.
   claim if cli.read<Options> failed _
       or local_time.parse_zone returned none
-      or Options.subject failed _ {
+      or load_survey failed _ {
     report.print never called
   } else {
     report.print.calls.size == 1 and result == if report.print failed _ { 101 } else { 0 }
@@ -112,7 +112,12 @@ fn main() -> u8 {
     return cli.report(cli.invalid("backtrack", message))
   }
 
-  subject = options.subject() catch e { return io.report(2, "backtrack: {e}") }
+  subject = if options.survey is some(file) {
+    load_survey(file, options) catch e { return io.report(2, "backtrack: {e}") }
+  } else {
+    options.even_ground()
+  }
+
   steps = schedule.of_days(clocks, options.from, options.to, options.step)
   site = sun.Site { latitude: options.latitude, longitude: options.longitude }
   tracker = report.Tracker { site, clocks, subject, deadband: options.deadband }
@@ -120,37 +125,49 @@ fn main() -> u8 {
   0
 }
 
-// Fails if the survey can't be read, is refused, or doesn't have the drive. Otherwise it warns of
-// a survey that may be cut short.
-fn Options.subject(self) -> report.Subject {
-  claim if @survey is none { succeeds }
-  claim if fails { Log.line never called }
+fn Options.stops(self) -> Stops { Stops { low: @min_angle, high: @max_angle } }
+
+fn Options.even_ground(self) -> report.Subject {
+  proved require @survey is none
+  claim never panics
 
   Options { azimuth, slope_along, width, .. } = self
-  stops = Stops { low: @min_angle, high: @max_angle }
-  file = @survey else {
-    (some(slope_across), some(spacing)) = (@slope_across, @spacing) else panic("both are needed")
-    return :even_ground(rows.Layout { azimuth, slope_along, slope_across, spacing, width }, stops)
-  }
+  (some(slope_across), some(spacing)) = (@slope_across, @spacing)
+    else panic("Options requires --slope-across and --spacing unless there's a survey")
+  :even_ground(rows.Layout { azimuth, slope_along, slope_across, spacing, width }, @stops())
+}
 
+// Fails if the survey can't be read, is refused, or doesn't have the drive that --drive names.
+// The warning comes last, so that a run that's refused doesn't get one.
+fn load_survey(file: cli.File, options: Options) -> report.Subject {
+  claim if fails { Log.line never called }
+
+  Options { azimuth, slope_along, width, .. } = options
+  common = survey.Common { azimuth, slope_along, width, stops: options.stops() }
   contents = io.read(file.path())
-  surveyed = survey_file.parse(contents)
-  drives = survey.drives(surveyed, survey.Common { azimuth, slope_along, width, stops })
-  subject: report.Subject = if @drive?.text() is some(name) {
-    :one_drive(
-      drives.first_where(motor => motor.name == name) else fail survey.Refusal.unknown_drive(name)
-    )
-  } else {
-    :every_drive(drives)
-  }
+  drives = survey.drives(survey_file.parse(contents), common)
+  subject = choose_drives(drives, options.drive?.text())
+  warn_if_cut_short(contents)
+  subject
+}
 
+data UnknownDrive { name: Text }
+
+UnknownDrive is Shown {
+  fn text(self) -> LogLine { "the survey has no drive named {@name}" }
+}
+
+fn choose_drives(take drives: List<drive.Drive>, only: Str?) -> report.Subject fails UnknownDrive {
+  name = only else return :every_drive(drives)
+  :one_drive(drives.first_where(motor => motor.name == name) else fail UnknownDrive { name })
+}
+
+fn warn_if_cut_short(contents: [u8]) {
   if survey_file.unfinished_line(contents) is some(number) {
     Log.line(
       "backtrack: line {number} of the survey has no line break, so the file may be cut short"
     )
   }
-
-  subject
 }
 
 spec fn Options.ask_for(self, tracker: report.Tracker, steps: schedule.Schedule) -> Bool {

@@ -11,10 +11,7 @@ pub data Common { azimuth: Azimuth, slope_along: SlopeAlong, width: Length, stop
 
 pub type Fault = too_narrow | too_wide | too_steep | past_a_stop(SlopeAcross)
 
-pub type Refusal =
-  | too_few_rows
-  | wrong_gap(left: Row, right: Row, fault: Fault)
-  | unknown_drive(Text)
+pub type Refusal = too_few_rows | wrong_gap(left: Row, right: Row, fault: Fault)
 
 Refusal is Shown {
   fn text(self) -> LogLine {
@@ -22,7 +19,6 @@ Refusal is Shown {
       :too_few_rows => "the survey has to have at least two rows"
       :wrong_gap(left, right, fault) =>
         "the gap between {named(left)} and {named(right)}: {fault.reason()}"
-      :unknown_drive(name) => "the survey has no drive named {name}"
     }
   }
 }
