@@ -1,4 +1,5 @@
-// Spares a drive's motor, by letting it wait where it is until a move is worth making.
+// Spares a drive's motor. A drive that's near its usual angle, the one that it gets without a
+// deadband, waits where it is. If it would shade there, it carries on past its usual angle.
 import ./commands { Command, State, state_without_shade }
 import ./drive { Drive, usual_in_survey }
 import ./even_ground { usual_on_even_ground }
@@ -9,7 +10,7 @@ import ./sun
 
 pub type Deadband = Hundredths where 0 <= it <= 90, "has to be from 0 to 90"
 
-// `previous` is the angle on the line before, or none on the first line.
+// Here and below, `previous` is the angle on the line before, or none on the first line.
 pub fn on_even_ground(
   layout: Layout,
   stops: Stops,
@@ -26,12 +27,12 @@ pub fn on_even_ground(
   claim spares_the_motor([layout], stops, position, previous, deadband, result.angle)
   claim stops.low <= result.angle <= stops.high
 
-  // Waiting adds no shade: a row only shades when it's pinned where it would be without a deadband.
+  // Neither waiting nor carrying on adds shade: a row only shades on a stop, at its usual angle.
   claim if is_shading { is_on_stop(stops, result.angle) and result == usual }
   claim (result.state == :shading) == is_shading
   claim (result.state == :free) == not is_on_stop(stops, result.angle)
 
-  wait_or_move(
+  apply_deadband(
     [layout],
     stops,
     position,
@@ -59,13 +60,13 @@ pub fn in_survey(
   claim result.state
     == if is_on_stop(motor.stops, result.angle) { State.pinned } else { State.free }
 
-  // If its gaps are all alike, it waits and moves as it would on even ground.
+  // If its gaps are all alike, it waits, moves and carries on as it would on even ground.
   claim if are_alike
       and on_even_ground(motor.gaps[0], motor.stops, position, previous, deadband) returns even {
     result == even
   }
 
-  wait_or_move(
+  apply_deadband(
     motor.gaps,
     motor.stops,
     position,
@@ -83,24 +84,25 @@ pub proof fn neighbours_stay_clear(
   right: Drive,
   gap: Layout,
   position: sun.Position,
-  left_was: Angle?,
-  right_was: Angle?,
+  left_previous: Angle?,
+  right_previous: Angle?,
   deadband: Deadband,
 ) {
   require left.has_gap(gap) and right.has_gap(gap) and position.elevation >= 0
-  require is_within(left.stops, left_was) and is_within(right.stops, right_was)
-  claim if in_survey(left, position, left_was, deadband) returns one
-      and in_survey(right, position, right_was, deadband) returns other {
+  require is_within(left.stops, left_previous) and is_within(right.stops, right_previous)
+  claim if in_survey(left, position, left_previous, deadband) returns one
+      and in_survey(right, position, right_previous, deadband) returns other {
     not optics.shades_at_two_angles(gap, position, one.angle, other.angle)
   }
 
-  if in_survey(left, position, left_was, deadband) returns one
-      and in_survey(right, position, right_was, deadband) returns other {
+  if in_survey(left, position, left_previous, deadband) returns one
+      and in_survey(right, position, right_previous, deadband) returns other {
     optics.clear_angles_can_be_mixed(gap, position, one.angle, other.angle)
   }
 }
 
-fn wait_or_move(
+// Chooses among waiting at the previous angle, carrying on, and the usual command.
+fn apply_deadband(
   gaps: [Layout],
   stops: Stops,
   position: sun.Position,
@@ -114,29 +116,35 @@ fn wait_or_move(
   claim follows_the_rule(gaps, stops, position, usual, previous, deadband, result)
   claim result == usual or result.state == state_without_shade(stops, result.angle)
 
-  start = previous else return usual
-  distance = (usual.angle - start).abs()
+  previous_angle = previous else return usual
+  distance = (usual.angle - previous_angle).abs()
   if usual.mark == :stowed or distance == 0 or distance >= deadband { return usual }
 
   // Waiting may cost light, but it mustn't shade a neighbour. The usual angle may be at the very
   // edge of shade, so a drive that can't wait goes past it, or it would soon have to move again.
   sections = rows.cross_sections(gaps, position)
-  var angle = start
+  var angle = previous_angle
   if sections.any(section => section.shades(angle)) {
-    angle = carry_on(gaps, stops, start, usual.angle, deadband)
+    angle = carry_on(gaps, stops, previous_angle, usual.angle, deadband)
     if sections.any(section => section.shades(angle)) { return usual }
   }
 
   Command { angle, mark: usual.mark, state: state_without_shade(stops, angle) }
 }
 
-// Returns where a move from `start` ends, if it goes on past the usual angle.
-fn carry_on(gaps: [Layout], stops: Stops, start: Angle, usual: Angle, deadband: Deadband) -> Angle {
-  proved require start != usual and stops.low <= usual <= stops.high and deadband > 0
-  claim is_end_of_move(gaps, stops, start, usual, deadband, result)
+// Returns where a move from `previous` ends, if it goes on past the usual angle.
+fn carry_on(
+  gaps: [Layout],
+  stops: Stops,
+  previous: Angle,
+  usual: Angle,
+  deadband: Deadband,
+) -> Angle {
+  proved require previous != usual and stops.low <= usual <= stops.high and deadband > 0
+  claim is_end_of_move(gaps, stops, previous, usual, deadband, result)
 
   reach = deadband - 0.01
-  var end: Angle = if start < usual {
+  var end: Angle = if previous < usual {
     min(usual + reach, stops.high)
   } else {
     max(usual - reach, stops.low)
@@ -160,13 +168,18 @@ spec fn follows_the_rule(
   deadband: Deadband,
   chosen: Command,
 ) -> Bool {
-  start = previous else return chosen == usual
-  is_near = start - deadband < usual.angle < start + deadband
-  if position.elevation < 0 or start == usual.angle or not is_near { return chosen == usual }
-  if is_clear(gaps, position, start) { return chosen.angle == start and chosen.mark == usual.mark }
+  previous_angle = previous else return chosen == usual
+  is_near = previous_angle - deadband < usual.angle < previous_angle + deadband
+  if position.elevation < 0 or previous_angle == usual.angle or not is_near {
+    return chosen == usual
+  }
+
+  if is_clear(gaps, position, previous_angle) {
+    return chosen.angle == previous_angle and chosen.mark == usual.mark
+  }
 
   any end: Angle {
-    is_end_of_move(gaps, stops, start, usual.angle, deadband, end)
+    is_end_of_move(gaps, stops, previous_angle, usual.angle, deadband, end)
       and if is_clear(gaps, position, end) {
         chosen.angle == end and chosen.mark == usual.mark
       } else {
@@ -180,23 +193,23 @@ spec fn follows_the_rule(
 spec fn is_end_of_move(
   gaps: [Layout],
   stops: Stops,
-  start: Angle,
+  previous: Angle,
   usual: Angle,
   deadband: Deadband,
   end: Angle,
 ) -> Bool {
-  stop_ahead = if start < usual { stops.high } else { stops.low }
-  gone = past(start, usual, end)
-  0 <= gone <= min(deadband - 0.01, past(start, usual, stop_ahead))
-    and (every gap in gaps { not (0 <= past(start, usual, gap.slope_across) < gone) })
+  stop_ahead = if previous < usual { stops.high } else { stops.low }
+  gone = past(previous, usual, end)
+  0 <= gone <= min(deadband - 0.01, past(previous, usual, stop_ahead))
+    and (every gap in gaps { not (0 <= past(previous, usual, gap.slope_across) < gone) })
     and (gone == deadband - 0.01
       or end == stop_ahead
       or any gap in gaps { end == gap.slope_across })
 }
 
-// How far an angle is past the usual one, for a drive that comes from `start`.
-spec fn past(start: Angle, usual: Angle, angle: Angle) -> Hundredths {
-  if start < usual { angle - usual } else { usual - angle }
+// How far an angle is past the usual one, for a drive that comes from `previous`.
+spec fn past(previous: Angle, usual: Angle, angle: Angle) -> Hundredths {
+  if previous < usual { angle - usual } else { usual - angle }
 }
 
 // A command is the usual one, or less than the deadband from it. So a deadband of 0 does nothing.
@@ -214,12 +227,14 @@ spec fn spares_the_motor(
   deadband: Deadband,
   angle: Angle,
 ) -> Bool {
-  if previous is some(start) and position.elevation >= 0 and 0 < (angle - start).abs() < deadband {
-    angle == stops.low
-      or angle == stops.high
+  if previous is some(previous_angle)
+      and position.elevation >= 0
+      and 0 < (angle - previous_angle).abs() < deadband {
+    is_on_stop(stops, angle)
       or (any gap in gaps { angle == gap.slope_across })
       or any further: Angle {
-        (start < angle < further < angle + deadband or angle - deadband < further < angle < start)
+        (previous_angle < angle < further < angle + deadband
+            or angle - deadband < further < angle < previous_angle)
           and not is_clear(gaps, position, further)
       }
   }

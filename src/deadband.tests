@@ -88,11 +88,10 @@ test "from any angle near its usual one, a drive does as traced rays say it shou
   for _ in 0..20 {
     position = random_farms.random_daytime_sun(edit rng)
     usual = usual_in_survey(motor, position)
-    band = rng.between(0, if rng.chance(0.5) { 500 } else { 9000 })
-    deadband = Hundredths.units(band)
-    near = usual.angle + Hundredths.units(rng.between(-band, band))
+    deadband = Hundredths.units(rng.between(0, if rng.chance(0.5) { 500 } else { 9000 }))
+    near = usual.angle + Hundredths.units(rng.between(-deadband.units, deadband.units))
     previous = near.clamp(stops.low, stops.high)
     chosen = in_survey(motor, position, previous, deadband)
-    ray_checks.check_waiting(gaps, stops, position, usual, previous, deadband, chosen.angle)
+    ray_checks.check_deadband(gaps, stops, position, usual, previous, deadband, chosen.angle)
   }
 }

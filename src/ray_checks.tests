@@ -109,7 +109,7 @@ fn worst_share(gaps: [Layout], position: sun.Position, degrees: F64) -> F64 {
 
 // Checks an angle that was printed with a deadband, given the command that was printed without one.
 // `previous` is the angle on the line before, if there is one.
-pub fn check_waiting(
+pub fn check_deadband(
   gaps: [Layout],
   stops: Stops,
   position: sun.Position,
@@ -118,20 +118,28 @@ pub fn check_waiting(
   deadband: Hundredths,
   printed: Hundredths,
 ) {
-  if previous is some(held) and usual.mark != :stowed and (usual.angle - held).abs() < deadband {
-    if held == usual.angle {
-      expect printed == held
+  if previous is some(previous_angle)
+      and usual.mark != :stowed
+      and (usual.angle - previous_angle).abs() < deadband {
+    if previous_angle == usual.angle {
+      expect printed == previous_angle
       return
     }
 
-    share = worst_share(gaps, position, F64(held))
-    if printed == held {
+    share = worst_share(gaps, position, F64(previous_angle))
+    if printed == previous_angle {
       expect share < tie
       return
     }
 
     expect share > -tie
-    end = walk_on(gaps, stops, usual.angle, if held < usual.angle { 0.01 } else { -0.01 }, deadband)
+    end = walk_on(
+      gaps,
+      stops,
+      usual.angle,
+      if previous_angle < usual.angle { 0.01 } else { -0.01 },
+      deadband,
+    )
     end_share = worst_share(gaps, position, F64(end))
     expect (printed == end and end_share < tie) or (printed == usual.angle and end_share > -tie)
   } else {

@@ -170,10 +170,10 @@ test "if all the gaps are alike, each drive gets the table for even ground" (see
   request = random_survey_request(edit rng)
   axles = random_axles(edit rng, is_even: true)
   even = Request { ..request, layout: request.gap_between(axles[0], axles[1]).layout }
-  band = random_deadband(edit rng)
+  deadband = random_deadband(edit rng)
   with_tool(() => {
     write_file("rows.csv", survey_text(axles.reversed()))
-    for option in ["", "--deadband {band}"] {
+    for option in ["", "--deadband {deadband}"] {
       expected = run_command("{even.even_ground_arguments()} {option}")
       expect expected.exit_code == 0
       for name in Set.of(axles.map(axle => axle.drive)) {
@@ -184,13 +184,13 @@ test "if all the gaps are alike, each drive gets the table for even ground" (see
 }
 
 // Checks a drive's table with a deadband against its table without one, and returns the first.
-fn checked_waits(
+fn checked_deadband_table(
   request: Request,
   arguments: Str,
   gaps: [rows.Layout],
-  band: rows.Hundredths,
+  deadband: rows.Hundredths,
 ) -> Table {
-  (plain, spared) = (table_for(arguments), table_for("{arguments} --deadband {band}"))
+  (plain, spared) = (table_for(arguments), table_for("{arguments} --deadband {deadband}"))
   expect spared.drives == plain.drives
   expect spared.steps() == plain.steps() and spared.marks() == plain.marks()
 
@@ -198,7 +198,9 @@ fn checked_waits(
   for index, line in plain.lines {
     position = line.sun_over(request.site)
     (usual, printed) = (line.command(), spared.lines[index].command())
-    ray_checks.check_waiting(gaps, request.stops, position, usual, previous, band, printed.angle)
+    ray_checks.check_deadband(
+      gaps, request.stops, position, usual, previous, deadband, printed.angle,
+    )
 
     is_on_stop = printed.angle == request.stops.low or printed.angle == request.stops.high
     expect printed == usual or printed.state.name == if is_on_stop { "pinned" } else { "free" }
@@ -215,9 +217,9 @@ test "on any even ground, a drive waits, moves or carries on as traced rays say 
   var rng = random.new(seed)
   day = days_after(time.Date { year: 2027, month: 1, day: 2 }, rng.below(365))
   request = random_request(edit rng, "UTC", Zone.new_utc(), day)
-  band = random_deadband(edit rng)
+  deadband = random_deadband(edit rng)
   with_tool(() => {
-    _ = checked_waits(request, request.even_ground_arguments(), [request.layout], band)
+    _ = checked_deadband_table(request, request.even_ground_arguments(), [request.layout], deadband)
   })
 }
 
@@ -228,17 +230,21 @@ test "a survey's drives wait, move or carry on as traced rays say, and shade no 
   request = random_survey_request(edit rng)
   axles = random_axles(edit rng, is_even: false)
   gaps = request.gaps(axles)
-  band = random_deadband(edit rng)
+  deadband = random_deadband(edit rng)
   with_tool(() => {
     write_file("rows.csv", survey_text(axles))
     arguments = request.survey_arguments()
-    (plain, whole) = (table_for(arguments), table_for("{arguments} --deadband {band}"))
+    (plain, whole) = (table_for(arguments), table_for("{arguments} --deadband {deadband}"))
     expect whole.steps() == plain.steps() and whole.marks() == plain.marks()
     check_neighbours(request.site, gaps, whole)
 
     for name in whole.drives {
-      single =
-        checked_waits(request, "{arguments} --drive {name}", layouts_beside(name, gaps), band)
+      single = checked_deadband_table(
+        request,
+        "{arguments} --drive {name}",
+        layouts_beside(name, gaps),
+        deadband,
+      )
       expect single.angles() == whole.angles_of(name)
     }
   })
