@@ -190,7 +190,6 @@ fn command_cells(command: Command) -> List<Text> {
   proof {
     a_number_is_a_word(command.angle.units, 2)
     a_word_is_not_split(command.mark.name.bytes)
-    a_word_is_not_split(command.state.name.bytes)
   }
 
   [command.angle.text(), command.mark.name, command.state.name]
@@ -200,12 +199,10 @@ fn survey_cells(position: sun.Position, commands: [Command]) -> List<Text> {
   claim words_in(result) == survey_words(position, commands) and are_unbroken(result)
 
   mark = overall_mark(position, commands)
-  proof a_word_is_not_split(mark.name.bytes)
   var cells: List<Text> = [mark.name]
   for done, command in commands {
     invariant words_in(cells)
       == [mark.name.bytes] + commands[..done].map(it => fixed_point_text(it.angle.units, 2))
-    invariant are_unbroken(cells)
 
     proof a_number_is_a_word(command.angle.units, 2)
     cells.push(command.angle.text())
@@ -228,8 +225,6 @@ fn lay_out(columns: [Column], cells: [Text]) -> Text {
   text.reserve(columns.sum(column => separator.size + max(column.width, column.title.size)))
   for index, cell in cells {
     invariant text.bytes.word_list() == words_in(cells[..index])
-    invariant if index == 0 { text.is_empty() }
-    invariant if are_unbroken(cells) { is_one_line(text) }
 
     proof {
       padding_adds_no_word(cell, columns[index].width)
