@@ -170,16 +170,16 @@ fn line(
     a_number_is_a_word(position.elevation.units, 3)
   }
 
-  var cells: List<Text> = [
-    local_time.format(tracker.clocks, at),
-    position.azimuth.text(),
-    position.elevation.text(),
-  ]
-
-  cells.append(match tracker.subject {
-    :even_ground(_, _) | :one_drive(_) => commands.flat_map(command => command_cells(command))
-    :every_drive(_) => survey_cells(position, commands)
-  })
+  var cells = List<Text>()
+  cells.reserve(columns.size)
+  cells.push(local_time.format(tracker.clocks, at))
+  cells.push(position.azimuth.text())
+  cells.push(position.elevation.text())
+  match tracker.subject {
+    :even_ground(_, _) | :one_drive(_) =>
+      cells.append(commands.flat_map(command => command_cells(command)))
+    :every_drive(_) => add_survey_cells(edit cells, position, commands)
+  }
 
   lay_out(columns, cells)
 }
@@ -195,20 +195,20 @@ fn command_cells(command: Command) -> List<Text> {
   [command.angle.text(), command.mark.name, command.state.name]
 }
 
-fn survey_cells(position: sun.Position, commands: [Command]) -> List<Text> {
-  claim words_in(result) == survey_words(position, commands) and are_unbroken(result)
+// This adds to the line's own list, since a large survey's cells are slow to move.
+fn add_survey_cells(edit cells: List<Text>, position: sun.Position, commands: [Command]) {
+  claim words_in(cells) == words_in(old cells) + survey_words(position, commands)
+  claim if are_unbroken(old cells) { are_unbroken(cells) }
 
-  mark = overall_mark(position, commands)
-  var cells: List<Text> = [mark.name]
+  cells.push(overall_mark(position, commands).name)
+  spec front = words_in(cells)
   for done, command in commands {
     invariant words_in(cells)
-      == [mark.name.bytes] + commands[..done].map(it => fixed_point_text(it.angle.units, 2))
+      == front + commands[..done].map(it => fixed_point_text(it.angle.units, 2))
 
     proof a_number_is_a_word(command.angle.units, 2)
     cells.push(command.angle.text())
   }
-
-  cells
 }
 
 fn overall_mark(position: sun.Position, commands: [Command]) -> Mark {
